@@ -1,0 +1,52 @@
+// What an author says about their data. Nothing here has been checked: that's a Catalog's job.
+
+import json
+import ./types { Type }
+
+pub data Declaration {
+  name: Text,
+  body: Body,
+  parameters: List<Text> = [],
+  description: Text? = none,
+}
+
+pub type Body =
+  | record(List<Field>)
+  | variant(tag_field: Text, cases: List<Case>)
+  | enumeration(tags: List<Text>)
+  | formatted_text(format: Text)
+
+pub data Case { tag: Text, fields: List<Field> = [], description: Text? = none }
+
+pub data Field {
+  name: Text,
+  type: Type,
+  access: Access = :read_write,
+  presence: Presence = :required,
+  description: Text? = none,
+}
+
+pub type Access = read_write | read_only | write_only
+pub type Presence = required | optional | defaulted(json.Tree)
+
+// Gives the declaration type parameters, which its fields refer to as `:parameter("T")`.
+pub fn Declaration.generic(take self, take parameters: List<Text>) -> Declaration {
+  Declaration { ..self, parameters }
+}
+
+pub fn Declaration.described(take self, description: Str) -> Declaration {
+  Declaration { ..self, description }
+}
+
+pub fn Case.described(take self, description: Str) -> Case { Case { ..self, description } }
+
+pub fn Field.described(take self, description: Str) -> Field { Field { ..self, description } }
+
+// The field may be missing, in either view.
+pub fn Field.optional(take self) -> Field { Field { ..self, presence: :optional } }
+
+// A caller may leave the field out. The service then fills in this value, so an output always has
+// the field.
+pub fn Field.defaulted(take self, take value: json.Tree) -> Field {
+  Field { ..self, presence: :defaulted(value) }
+}
