@@ -50,3 +50,11 @@ pub fn Field.optional(take self) -> Field { Field { ..self, presence: :optional 
 pub fn Field.defaulted(take self, take value: json.Tree) -> Field {
   Field { ..self, presence: :defaulted(value) }
 }
+
+pub fn Body.tags(self) -> List<Text> {
+  match self {
+    :variant(_, cases) => cases.map(case => case.tag)
+    :enumeration(tags) => tags
+    :record(_) | :formatted_text(_) => []
+  }
+}

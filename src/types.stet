@@ -44,4 +44,13 @@ pub fn Type.arguments(self) -> List<Type> {
   }
 }
 
+// Whether a declaration may have this name. A definition's name is the heads of its type, joined by
+// hyphens, so a name that had one or was a built-in type's could make two types read alike.
+pub fn is_valid_name(name: Str) -> Bool {
+  not name.is_empty()
+    and not name.has('-')
+    and name is not "boolean" | "integer" | "number" | "text" | "anything"
+    and name is not "list" | "map" | "nullable"
+}
+
 expect Type.named("Pair", [:text, :list(:parameter("T"))]).text() == "Pair<text, list<T>>"
