@@ -1,7 +1,8 @@
 // Checks a list of declarations, and looks them up by name.
 
 import ./declarations { Body, Case, Declaration, Field }
-import ./refusals { Reason, Refusal }
+import ./expansion
+import ./refusals { Refusal }
 import ./types { Type }
 
 pub type Catalog { pub readonly declarations: Map<Text, Declaration> }
@@ -20,6 +21,10 @@ pub fn Catalog.new(declarations: [Declaration]) -> Catalog fails Refusal {
   in_order = declarations.sorted_by(each => each.name[..])
   catalog = Catalog { declarations: Map.of(in_order, each => (each.name, each)) }
   for declaration in in_order { catalog.check_declaration(declaration) }
+  if expansion.first_endless(in_order) is some(name) {
+    fail Refusal { place: name, reason: :endless_expansion }
+  }
+
   catalog
 }
 

@@ -58,3 +58,12 @@ pub fn Body.tags(self) -> List<Text> {
     :record(_) | :formatted_text(_) => []
   }
 }
+
+// A record's fields, or those of all of a variant's cases.
+pub fn Body.fields(self) -> List<Field> {
+  match self {
+    :record(fields) => fields
+    :variant(_, cases) => cases.flat_map(case => case.fields)
+    :enumeration(_) | :formatted_text(_) => []
+  }
+}

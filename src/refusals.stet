@@ -17,6 +17,7 @@ pub type Reason =
   | unknown_type(Text)
   | unknown_parameter(Text)
   | wrong_argument_count(name: Text, expected: Int, given: Int)
+  | endless_expansion
 
 pub Refusal is Shown {
   fn text(self) -> Text { "{@place}: {explain(@reason)}" }
@@ -34,5 +35,7 @@ fn explain(reason: Reason) -> Text {
     :unknown_parameter(name) => "no parameter is named \"{name}\" here"
     :wrong_argument_count(name, expected, given) =>
       "{name} takes {expected.with_noun("argument", "arguments")}, but was given {given}"
+    :endless_expansion =>
+      "it refers to itself with ever larger arguments, so its instances never end"
   }
 }
