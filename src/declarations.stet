@@ -67,3 +67,16 @@ pub fn Body.fields(self) -> List<Field> {
     :enumeration(_) | :formatted_text(_) => []
   }
 }
+
+// The declared types that the fields hold. A definition has a reference for each.
+pub fn Body.targets(self) -> List<Type> { @fields().filter_map(field => field.type.target()) }
+
+// Applies `change` to a record's fields, or to those of each of a variant's cases.
+pub fn Body.map_fields(self, change: fn([Field]) -> List<Field>) -> Body {
+  match self {
+    :record(fields) => :record(change(fields))
+    :variant(tag_field, cases) =>
+      :variant(tag_field, cases.map(case => Case { ..case, fields: change(case.fields) }))
+    :enumeration(_) | :formatted_text(_) => self
+  }
+}
