@@ -80,3 +80,20 @@ pub fn Body.map_fields(self, change: fn([Field]) -> List<Field>) -> Body {
     :enumeration(_) | :formatted_text(_) => self
   }
 }
+
+pub fn Body.any_field(self, matches: fn(Field) -> Bool) -> Bool {
+  match self {
+    :record(fields) => fields.any(matches)
+    :variant(_, cases) => cases.any(case => case.fields.any(matches))
+    :enumeration(_) | :formatted_text(_) => false
+  }
+}
+
+// The fields of each object that the body describes: one list for a record, and one for each case.
+pub spec fn Body.field_lists(self) -> [List<Field>] {
+  match self {
+    :record(fields) => [fields]
+    :variant(_, cases) => cases.map(case => case.fields)
+    :enumeration(_) | :formatted_text(_) => []
+  }
+}

@@ -48,6 +48,10 @@ fn flows_in(type: Type, owner: Declaration) -> List<Flow> {
 }
 
 fn has_parameter(type: Type, name: Str) -> Bool {
-  if type is :parameter(found) { return found == name }
-  type.arguments().any(argument => has_parameter(argument, name))
+  match type {
+    :boolean | :integer | :number | :text | :anything => false
+    :list(inner) | :map(inner) | :nullable(inner) => has_parameter(inner, name)
+    :named(_, arguments) => arguments.any(argument => has_parameter(argument, name))
+    :parameter(found) => found == name
+  }
 }
