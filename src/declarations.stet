@@ -61,6 +61,18 @@ pub fn Body.tags(self) -> List<Text> {
 
 // A record's fields, or those of all of a variant's cases.
 pub fn Body.fields(self) -> List<Field> {
+  claim every fields in @field_lists() {
+    every field in fields {
+      any found in result { identical(found, field) }
+    }
+  }
+
+  claim every found in result {
+    any fields in @field_lists() {
+      any field in fields { identical(found, field) }
+    }
+  }
+
   match self {
     :record(fields) => fields
     :variant(_, cases) => cases.flat_map(case => case.fields)
@@ -69,7 +81,11 @@ pub fn Body.fields(self) -> List<Field> {
 }
 
 // The declared types that the fields hold. A definition has a reference for each.
-pub fn Body.targets(self) -> List<Type> { @fields().filter_map(field => field.type.target()) }
+pub fn Body.targets(self) -> List<Type> {
+  claim every target: Type { result.has(target) == @holds(target) }
+
+  @fields().filter_map(field => field.type.target())
+}
 
 // Applies `change` to a record's fields, or to those of each of a variant's cases.
 pub fn Body.map_fields(self, change: fn([Field]) -> List<Field>) -> Body {
@@ -95,5 +111,11 @@ pub spec fn Body.field_lists(self) -> [List<Field>] {
     :record(fields) => [fields]
     :variant(_, cases) => cases.map(case => case.fields)
     :enumeration(_) | :formatted_text(_) => []
+  }
+}
+
+pub spec fn Body.holds(self, target: Type) -> Bool {
+  any fields in @field_lists() {
+    any field in fields { field.type.holds(target) }
   }
 }

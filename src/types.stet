@@ -47,6 +47,8 @@ pub fn Type.arguments(self) -> List<Type> {
 // The declared type that a value of this type holds, inside any lists, maps and nullables. That
 // type's own arguments don't count, since its fields may never use them.
 pub fn Type.target(self) -> Type? {
+  claim every other: Type { @holds(other) == identical(result, some(other)) }
+
   match self {
     :boolean | :integer | :number | :text | :anything | :parameter(_) => none
     :list(inner) | :map(inner) | :nullable(inner) => inner.target()
@@ -73,6 +75,14 @@ pub fn is_valid_name(name: Str) -> Bool {
     and not name.has('-')
     and name is not "boolean" | "integer" | "number" | "text" | "anything"
     and name is not "list" | "map" | "nullable"
+}
+
+pub spec fn Type.holds(self, target: Type) -> Bool {
+  match self {
+    :boolean | :integer | :number | :text | :anything | :parameter(_) => false
+    :list(inner) | :map(inner) | :nullable(inner) => inner.holds(target)
+    :named(_, _) => identical(self, target)
+  }
 }
 
 expect Type.named("Pair", [:text, :list(:parameter("T"))]).text() == "Pair<text, list<T>>"

@@ -1,0 +1,74 @@
+// Traces the differences between the views through references, to find which instances need a
+// definition for each view.
+
+import graph
+import ./declarations { Body }
+import ./types { Type }
+import ./views
+
+// An instance is split if its own fields differ, or if it holds one that's split. The search goes
+// backward from those that differ, so a cycle of references can't split itself.
+pub fn split_instances(bodies: Map<Type, Body>) -> Set<Type> {
+  claim covers_differences(result, bodies)
+
+  // Nothing is split needlessly: each has a chain of references that ends at a real difference.
+  claim every at, instance in result.keys() {
+    bodies.get(instance) is some(body)
+      and (not views.is_uniform(body)
+        or any earlier in 0..at { body.holds(result.keys()[earlier]) })
+  }
+
+  holders = holders_of(bodies)
+  different = bodies.keys().filter(instance => views.differs_itself(bodies[instance]))
+  graph.reachable(different, instance => holders.get(instance) else [])
+}
+
+// For each instance, the instances whose fields hold it.
+fn holders_of(bodies: Map<Type, Body>) -> Map<Type, List<Type>> {
+  claim every holder, body in bodies { is_listed(result, holder, body) }
+  claim every target, found in result {
+    every holder in found { bodies.has(holder) and bodies[holder].holds(target) }
+  }
+
+  var holders = Map<Type, List<Type>>()
+  for holder, body in bodies {
+    invariant every done, its_body in bodies {
+      _rest.has(done) or is_listed(holders, done, its_body)
+    }
+
+    spec before = holders
+    targets = body.targets()
+    for at, target in targets {
+      invariant every done in targets[..at] { has_pair(holders, done, holder) }
+      invariant every a: Type {
+        every b: Type {
+          if has_pair(before, a, b) { has_pair(holders, a, b) }
+        }
+      }
+
+      holders.get_or_insert(target, []).push(holder)
+    }
+  }
+
+  holders
+}
+
+spec fn is_listed(holders: Map<Type, List<Type>>, holder: Type, body: Body) -> Bool {
+  every target: Type {
+    if body.holds(target) { has_pair(holders, target, holder) }
+  }
+}
+
+spec fn has_pair(holders: Map<Type, List<Type>>, target: Type, holder: Type) -> Bool {
+  holders.get(target) is some(found) and found.has(holder)
+}
+
+// Whether each instance that isn't split looks the same in both views, to any depth.
+pub spec fn covers_differences(split: Set<Type>, bodies: Map<Type, Body>) -> Bool {
+  every instance, body in bodies {
+    split.has(instance)
+      or (views.is_uniform(body) and every target: Type {
+        if body.holds(target) { not split.has(target) }
+      })
+  }
+}
