@@ -119,3 +119,21 @@ pub spec fn Body.holds(self, target: Type) -> Bool {
     any field in fields { field.type.holds(target) }
   }
 }
+
+// Whether a type is made of built-in types, these parameters, and declared types that have the
+// right number of arguments.
+pub spec fn is_well_formed(
+  type: Type,
+  declared: Map<Text, Declaration>,
+  parameters: [Text],
+) -> Bool {
+  match type {
+    :boolean | :integer | :number | :text | :anything => true
+    :list(inner) | :map(inner) | :nullable(inner) => is_well_formed(inner, declared, parameters)
+    :named(name, arguments) => types.is_valid_name(name)
+      and declared.get(name) is some(declaration)
+      and declaration.parameters.size == arguments.size
+      and every argument in arguments { is_well_formed(argument, declared, parameters) }
+    :parameter(name) => parameters.has(name)
+  }
+}
