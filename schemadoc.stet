@@ -3,8 +3,15 @@
 
 pub module
 
+import json
+import ./src/catalog { Catalog }
 import ./src/declarations
+import ./src/definitions { Definitions, TypeView }
+import ./src/instances
+import ./src/refusals
 import ./src/types
+import ./src/views
+import ./src/writing
 
 pub type Type = types.Type
 pub type Declaration = declarations.Declaration
@@ -13,6 +20,50 @@ pub type Case = declarations.Case
 pub type Field = declarations.Field
 pub type Access = declarations.Access
 pub type Presence = declarations.Presence
+pub type View = views.View
+pub type Root = TypeView
+pub type Refusal = refusals.Refusal
+pub type Reason = refusals.Reason
+
+pub type Document { definitions: Definitions, roots: Set<Root> }
+
+// Returns the document that describes these roots, and all that they refer to. Every declaration is
+// checked, even if no root leads to it.
+pub fn document(declared: [Declaration], roots: [Root]) -> Document fails Refusal {
+  catalog = Catalog.new(declared)
+  for root in roots.sorted_by(root => "{root.type}") {
+    catalog.check_type("{root.type}", root.type, [])
+  }
+
+  starts = roots.filter_map(root => TypeView { type: try root.type.target(), view: root.view })
+  bodies = instances.instantiate(catalog, starts.map(start => start.type))
+  Document { definitions: Definitions.new(catalog, bodies, starts), roots: Set.of(roots) }
+}
+
+// The document as indented JSON.
+pub fn Document.json(self) -> Text { json.pretty(@tree().json()) }
+
+// The document as a value that you can add to, such as with an "$id" or a "title".
+pub fn Document.tree(self) -> json.Tree { writing.document(@definitions, @roots.keys()) }
+
+// The schema of one root, such as {"$ref": "#/$defs/User-Input"}, or none if it isn't one of this
+// document's roots. To use it in another file, give this document's URI as `base`.
+pub fn Document.schema_of(self, root: Root, base: Str = "") -> json.Tree? {
+  if @roots.has(root) { writing.root_schema(@definitions, root, base) } else { none }
+}
+
+// A type as callers send it to the service.
+pub fn input(take type: Type) -> Root { Root { type, view: :input } }
+
+// A type as the service sends it back.
+pub fn output(take type: Type) -> Root { Root { type, view: :output } }
+
+// Both views of each declaration that isn't generic.
+pub fn all_roots(declared: [Declaration]) -> List<Root> {
+  declared
+    .filter(each => each.parameters.is_empty())
+    .flat_map(each => [input(named(each.name)), output(named(each.name))])
+}
 
 // An object with these fields, and no others.
 pub fn record(name: Str, take fields: List<Field>) -> Declaration {

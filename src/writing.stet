@@ -1,0 +1,164 @@
+// Writes definitions as JSON Schema, draft 2020-12. Whatever an author lists is sorted here, so
+// that the order of their declarations doesn't change the document.
+
+import json { Tree }
+import ./declarations { Case, Field }
+import ./definitions { Definition, Definitions, TypeView }
+import ./types { Type }
+import ./views { View }
+
+const dialect = "https://json-schema.org/draft/2020-12/schema"
+
+// The document accepts what any of its roots does. With only definitions, it would accept anything.
+pub fn document(definitions: Definitions, roots: [TypeView]) -> Tree {
+  var schemas = roots.map(root => root_schema(definitions, root, ""))
+  schemas.sort_by(schema => schema.json())
+  schemas.dedup()
+
+  var tree = json.from_members([("$schema", :text(dialect))])
+  put_choices(edit tree, "anyOf", schemas)
+  put(edit tree, "$defs", definitions_by_name(definitions))
+  tree
+}
+
+// `base` is the document's URI, or is empty for a schema that goes in the document itself.
+pub fn root_schema(definitions: Definitions, root: TypeView, base: Str) -> Tree {
+  Writer { definitions, view: root.view, base }.type_schema(root.type)
+}
+
+fn definitions_by_name(definitions: Definitions) -> Tree {
+  var keys = definitions.entries.keys()
+  keys.sort_by(key => definitions.entries[key].name[..])
+  keys.dedup_by(key => definitions.entries[key].name[..])
+
+  var by_name = json.from_members([])
+  for key in keys {
+    definition = definitions.entries[key]
+    put(
+      edit by_name,
+      definition.name,
+      Writer { definitions, view: key.view }.definition_schema(definition),
+    )
+  }
+
+  by_name
+}
+
+type Writer { definitions: read Definitions, view: View, base: Str = "" }
+
+fn Writer.definition_schema(self, definition: Definition) -> Tree {
+  var schema = json.from_members([])
+  describe(edit schema, definition.description)
+  match definition.body {
+    :record(fields) => put_object(edit schema, @properties(fields))
+    :variant(tag_field, cases) => {
+      in_order = cases.sorted_by(case => case.tag[..])
+      put_choices(edit schema, "oneOf", in_order.map(case => @case_schema(tag_field, case)))
+    }
+    :enumeration(tags) => {
+      put(edit schema, "type", :text("string"))
+      put_choices(edit schema, "enum", tags.sorted().map(tag => Tree.text(tag)))
+    }
+    :formatted_text(format) => {
+      put(edit schema, "type", :text("string"))
+      put(edit schema, "format", :text(format))
+    }
+  }
+
+  schema
+}
+
+data Property { name: Text, schema: Tree, is_required: Bool }
+
+fn Writer.case_schema(self, tag_field: Str, case: Case) -> Tree {
+  tag_schema = json.from_members([("const", :text(case.tag))])
+  var properties = @properties(case.fields)
+  properties.insert(0, Property { name: tag_field, schema: tag_schema, is_required: true })
+
+  var schema = json.from_members([])
+  describe(edit schema, case.description)
+  put_object(edit schema, properties)
+  schema
+}
+
+fn Writer.properties(self, fields: [Field]) -> List<Property> {
+  var properties = fields.map(field => @property(field))
+  properties.sort_by(property => property.name[..])
+  properties
+}
+
+fn Writer.property(self, field: Field) -> Property {
+  var schema = @type_schema(field.type)
+  describe(edit schema, field.description)
+  match field.access {
+    :read_write => {}
+    :read_only => put(edit schema, "readOnly", :bool(true))
+    :write_only => put(edit schema, "writeOnly", :bool(true))
+  }
+
+  if field.presence is :defaulted(value) {
+    var in_order = copy value
+    in_order.sort()
+    put(edit schema, "default", in_order)
+  }
+
+  Property { name: field.name, schema, is_required: field.presence is :required }
+}
+
+fn Writer.type_schema(self, type: Type) -> Tree {
+  match type {
+    :boolean => of_json_type("boolean")
+    :integer => of_json_type("integer")
+    :number => of_json_type("number")
+    :text => of_json_type("string")
+    :anything => json.from_members([])
+    :list(item) => json.from_members([("type", :text("array")), ("items", @type_schema(item))])
+    :map(value) =>
+      json.from_members([("type", :text("object")), ("additionalProperties", @type_schema(value))])
+
+    // With "oneOf", null would be rejected whenever the inner type accepts it too.
+    :nullable(inner) =>
+      json.from_members([("anyOf", :list([@type_schema(inner), of_json_type("null")]))])
+    :named(_, _) => {
+      name = @definitions.entries[TypeView { type, view: @view }].name
+      json.from_members([("$ref", :text("{@base}#/$defs/{escape(name)}"))])
+    }
+    :parameter(_) => panic("instances and roots have no parameters")
+  }
+}
+
+// A reference is a JSON Pointer (RFC 6901) in a URI's fragment, so both escape the name in turn.
+fn escape(name: Str) -> Text { name.replace("~", "~0").replace("/", "~1").percent_encode() }
+
+fn of_json_type(name: Str) -> Tree { json.from_members([("type", :text(name))]) }
+
+// Objects are closed. An open one would accept the very fields that its view leaves out.
+fn put_object(edit schema: Tree, take properties: List<Property>) {
+  var by_name = json.from_members([]), required = List<Tree>()
+  for property in take properties {
+    if property.is_required { required.push(:text(property.name)) }
+    put(edit by_name, property.name, property.schema)
+  }
+
+  put(edit schema, "type", :text("object"))
+  put(edit schema, "properties", by_name)
+  if not required.is_empty() { put(edit schema, "required", :list(required)) }
+  put(edit schema, "additionalProperties", :bool(false))
+}
+
+// JSON Schema doesn't allow an empty list of choices, so that's written as "nothing is accepted".
+fn put_choices(edit schema: Tree, keyword: Str, take choices: List<Tree>) {
+  if choices.is_empty() {
+    put(edit schema, "not", json.from_members([]))
+  } else {
+    put(edit schema, keyword, :list(choices))
+  }
+}
+
+fn describe(edit schema: Tree, description: Text?) {
+  if description is some(text) { put(edit schema, "description", :text(text)) }
+}
+
+fn put(edit object: Tree, name: Str, take value: Tree) {
+  if not object.put(name, value) { panic("each schema is written as an object") }
+}
