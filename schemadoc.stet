@@ -6,6 +6,7 @@ pub module
 import json
 import ./src/catalog { Catalog }
 import ./src/declarations
+import ./src/defaults
 import ./src/definitions { Definitions, TypeView }
 import ./src/instances
 import ./src/refusals
@@ -28,7 +29,7 @@ pub type Reason = refusals.Reason
 pub type Document { definitions: Definitions, roots: Set<Root> }
 
 // Returns the document that describes these roots, and all that they refer to. Every declaration is
-// checked, even if no root leads to it.
+// checked even if no root leads to it, apart from its defaults.
 pub fn document(declared: [Declaration], roots: [Root]) -> Document fails Refusal {
   catalog = Catalog.new(declared)
   for root in roots.sorted_by(root => "{root.type}") {
@@ -37,6 +38,7 @@ pub fn document(declared: [Declaration], roots: [Root]) -> Document fails Refusa
 
   starts = roots.filter_map(root => TypeView { type: try root.type.target(), view: root.view })
   bodies = instances.instantiate(catalog, starts.map(start => start.type))
+  defaults.check(bodies)
   Document { definitions: Definitions.new(catalog, bodies, starts), roots: Set.of(roots) }
 }
 

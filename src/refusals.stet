@@ -18,6 +18,7 @@ pub type Reason =
   | unknown_parameter(Text)
   | wrong_argument_count(name: Text, expected: Int, given: Int)
   | endless_expansion
+  | invalid_default
 
 pub Refusal is Shown {
   fn text(self) -> Text { "{@place}: {explain(@reason)}" }
@@ -37,5 +38,6 @@ fn explain(reason: Reason) -> Text {
       "{name} takes {expected.with_noun("argument", "arguments")}, but was given {given}"
     :endless_expansion =>
       "it refers to itself with ever larger arguments, so its instances never end"
+    :invalid_default => "its default isn't a value that a caller could send for it"
   }
 }

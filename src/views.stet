@@ -19,7 +19,7 @@ pub fn in_view(body: Body, view: View) -> Body {
   body.map_fields(fields => fields_in_view(fields, view))
 }
 
-fn fields_in_view(fields: [Field], view: View) -> List<Field> {
+pub fn fields_in_view(fields: [Field], view: View) -> List<Field> {
   claim are_view_of(result, fields, view)
   claim if every field in fields { is_same_in_both(field) } { identical(result, fields) }
 
