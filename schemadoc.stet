@@ -32,11 +32,10 @@ pub type Document { definitions: Definitions, roots: Set<Root> }
 // checked even if no root leads to it, apart from its defaults.
 pub fn document(declared: [Declaration], roots: [Root]) -> Document fails Refusal {
   catalog = Catalog.new(declared)
-  for root in roots.sorted_by(root => "{root.type}") {
-    catalog.check_type("{root.type}", root.type, [])
-  }
+  for root in roots.sorted_by(root => "{root.type}") { catalog.check_root(root.type) }
 
   starts = roots.filter_map(root => TypeView { type: try root.type.target(), view: root.view })
+  proof instances.targets_are_concrete(catalog)
   bodies = instances.instantiate(catalog, starts.map(start => start.type))
   defaults.check(bodies)
   Document { definitions: Definitions.new(catalog, bodies, starts), roots: Set.of(roots) }

@@ -1,11 +1,13 @@
 // Checks a list of declarations, and looks them up by name.
 
-import ./declarations { Body, Case, Declaration, Field }
+import ./declarations { Body, Declaration, Field, has_valid_names, is_well_formed }
 import ./expansion
 import ./refusals { Refusal }
 import ./types { Type }
 
 pub type Catalog { pub readonly declarations: Map<Text, Declaration> }
+  claim has_valid_names(@declarations)
+  claim every _, each in @declarations { each.body.is_well_formed(@declarations, each.parameters) }
 
 // Everything is checked in order of its name, so that the order of the declarations doesn't decide
 // which of several mistakes is reported.
@@ -19,13 +21,24 @@ pub fn Catalog.new(declarations: [Declaration]) -> Catalog fails Refusal {
   }
 
   in_order = declarations.sorted_by(each => each.name[..])
-  catalog = Catalog { declarations: Map.of(in_order, each => (each.name, each)) }
-  for declaration in in_order { catalog.check_declaration(declaration) }
+  declared = Map.of(in_order, each => (each.name, each))
+  for declaration in in_order { check_declaration(declared, declaration) }
   if expansion.first_endless(in_order) is some(name) {
     fail Refusal { place: name, reason: :endless_expansion }
   }
 
-  catalog
+  Catalog { declarations: declared }
+}
+
+// Fails unless the type can stand by itself, outside any declaration.
+pub fn Catalog.check_root(self, type: Type) fails Refusal {
+  claim succeeds == @is_concrete(type)
+
+  check_type(@declarations, "{type}", type, [])
+}
+
+pub spec fn Catalog.is_concrete(self, type: Type) -> Bool {
+  is_well_formed(type, @declarations, [])
 }
 
 // Whether a reader could mistake one case for another, or a case's field for its tag.
@@ -44,8 +57,14 @@ pub spec fn tags_collide(body: Body) -> Bool {
   }
 }
 
-fn Catalog.check_declaration(self, declaration: Declaration) fails Refusal {
-  claim if succeeds { not tags_collide(declaration.body) }
+fn check_declaration(declared: Map<Text, Declaration>, declaration: Declaration) fails Refusal {
+  claim if succeeds {
+    not tags_collide(declaration.body) and types.is_valid_name(declaration.name)
+  }
+
+  claim if succeeds {
+    declaration.body.is_well_formed(declared, declaration.parameters)
+  }
 
   Declaration { name, body, parameters, .. } = declaration
   if not types.is_valid_name(name) { fail Refusal { place: name, reason: :invalid_name } }
@@ -55,9 +74,9 @@ fn Catalog.check_declaration(self, declaration: Declaration) fails Refusal {
 
   check_tags(name, body)
   match body {
-    :record(fields) => @check_fields(name, fields, parameters)
+    :record(fields) => check_fields(declared, name, fields, parameters)
     :variant(_, cases) => for case in cases.sorted_by(case => case.tag[..]) {
-      @check_fields("{name}.{case.tag}", case.fields, parameters)
+      check_fields(declared, "{name}.{case.tag}", case.fields, parameters)
     }
     :enumeration(_) | :formatted_text(_) => {}
   }
@@ -76,32 +95,38 @@ fn check_tags(place: Str, body: Body) fails Refusal {
   }
 }
 
-fn Catalog.check_fields(self, place: Str, fields: [Field], parameters: [Text]) fails Refusal {
+fn check_fields(declared: Map<Text, Declaration>, place: Str, fields: [Field], parameters: [Text])
+    fails Refusal {
+  claim if succeeds {
+    every field in fields { is_well_formed(field.type, declared, parameters) }
+  }
+
   if least_repeated(fields.map(field => field.name)) is some(name) {
     fail Refusal { place, reason: :duplicate_field(name) }
   }
 
   for field in fields.sorted_by(field => field.name[..]) {
-    @check_type("{place}.{field.name}", field.type, parameters)
+    check_type(declared, "{place}.{field.name}", field.type, parameters)
   }
 }
 
-// Fails unless the type is made of built-in types, these parameters, and declared types that have
-// the right number of arguments.
-pub fn Catalog.check_type(self, place: Str, type: Type, parameters: [Text]) fails Refusal {
+fn check_type(declared: Map<Text, Declaration>, place: Str, type: Type, parameters: [Text])
+    fails Refusal {
+  claim succeeds == is_well_formed(type, declared, parameters)
+
   if type is :parameter(name) and not parameters.has(name) {
     fail Refusal { place, reason: :unknown_parameter(name) }
   }
 
   if type is :named(name, arguments) {
-    declaration = @declarations.get(name) else fail Refusal { place, reason: :unknown_type(name) }
+    declaration = declared.get(name) else fail Refusal { place, reason: :unknown_type(name) }
     expected = declaration.parameters.size
     if arguments.size != expected {
       fail Refusal { place, reason: :wrong_argument_count(name, expected, arguments.size) }
     }
   }
 
-  for argument in type.arguments() { @check_type(place, argument, parameters) }
+  for argument in type.arguments() { check_type(declared, place, argument, parameters) }
 }
 
 fn least_repeated(names: [Text]) -> Text? {

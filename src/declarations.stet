@@ -130,10 +130,23 @@ pub spec fn is_well_formed(
   match type {
     :boolean | :integer | :number | :text | :anything => true
     :list(inner) | :map(inner) | :nullable(inner) => is_well_formed(inner, declared, parameters)
-    :named(name, arguments) => types.is_valid_name(name)
-      and declared.get(name) is some(declaration)
+    :named(name, arguments) => declared.get(name) is some(declaration)
       and declaration.parameters.size == arguments.size
       and every argument in arguments { is_well_formed(argument, declared, parameters) }
     :parameter(name) => parameters.has(name)
   }
+}
+
+pub spec fn Body.is_well_formed(
+  self,
+  declared: Map<Text, Declaration>,
+  parameters: [Text],
+) -> Bool {
+  every fields in @field_lists() {
+    every field in fields { is_well_formed(field.type, declared, parameters) }
+  }
+}
+
+pub spec fn has_valid_names(declared: Map<Text, Declaration>) -> Bool {
+  every name, _ in declared { types.is_valid_name(name) }
 }

@@ -24,12 +24,20 @@ pub type Definitions { pub readonly entries: Map<TypeView, Definition> }
   // No output has a write-only field. An output only refers to outputs, so that holds at any depth.
   claim every key, definition in @entries { is_fit_for(key.view, definition.body) }
 
+  // Entries that share a name are of the same type, with the same fields and references.
+  claim every a, _ in @entries {
+    every b, _ in @entries {
+      if @entries[a].name == @entries[b].name { are_alike(@entries, a, b) }
+    }
+  }
+
 // Defines these views of instances, and all that they refer to. `bodies` comes from `instantiate`.
 pub fn Definitions.new(
   catalog: Catalog,
   bodies: Map<Type, Body>,
   starts: [TypeView],
 ) -> Definitions {
+  proved require every instance, _ in bodies { catalog.is_concrete(instance) }
   claim every start in starts { result.entries.has(start) }
   claim every key, definition in result.entries {
     bodies.get(key.type) is some(body) and views.is_view_of(definition.body, body, key.view)
@@ -50,17 +58,64 @@ pub fn Definitions.new(
       bodies.get(done.type) is some(whole) and views.is_view_of(definition.body, whole, done.view)
     }
 
+    invariant every done, definition in entries { follows_split(done, definition, split, bodies) }
+
     if entries.has(key) { continue }
     body = views.in_view(bodies[key.type], key.view)
     waiting.append(body.targets().map(target => TypeView { type: target, view: key.view }))
     entries[key] = Definition {
-      name: names.definition_name(key.type, if split.has(key.type) { key.view } else { none }),
+      name: names.definition_name(key.type, named_view(key, split)),
       description: catalog.declarations[key.type.head()].description,
       body,
     }
   }
 
+  prove every a, _ in entries {
+    every b, _ in entries {
+      if entries[a].name == entries[b].name {
+        identical(a.type, b.type) and (a.view == b.view or not split.has(a.type))
+      }
+    }
+  } by {
+    names.names_are_unique(
+      catalog.declarations,
+      a.type,
+      named_view(a, split),
+      b.type,
+      named_view(b, split),
+    )
+  }
+
   Definitions { entries }
+}
+
+// The view that a definition's name gives, which is none if both views share it.
+fn named_view(key: TypeView, split: Set<Type>) -> View? {
+  if split.has(key.type) { key.view } else { none }
+}
+
+spec fn follows_split(
+  key: TypeView,
+  definition: Definition,
+  split: Set<Type>,
+  bodies: Map<Type, Body>,
+) -> Bool {
+  definition.name.bytes == names.name_of(key.type, named_view(key, split))
+    and (split.has(key.type)
+      or (bodies.get(key.type) is some(body) and identical(definition.body, body)))
+}
+
+spec fn are_alike(entries: Map<TypeView, Definition>, a: TypeView, b: TypeView) -> Bool {
+  identical(a.type, b.type)
+    and entries.get(a) is some(first)
+    and entries.get(b) is some(second)
+    and identical(first.body, second.body)
+    and every type: Type {
+      if first.body.holds(type) {
+        entries.get(TypeView { type, view: a.view })?.name
+          == entries.get(TypeView { type, view: b.view })?.name
+      }
+    }
 }
 
 spec fn is_fit_for(view: View, body: Body) -> Bool {

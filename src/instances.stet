@@ -2,28 +2,74 @@
 // as Page<User>, or just User.
 
 import ./catalog { Catalog }
-import ./declarations { Body, Field }
+import ./declarations { Body, Declaration, Field, is_well_formed }
 import ./types { Type }
 
 // Returns the body of each of these instances, and of every instance that they lead to in either
 // view. There are finitely many, since a Catalog refuses endless expansion.
 pub fn instantiate(catalog: Catalog, starts: [Type]) -> Map<Type, Body> {
+  proved require every start in starts { catalog.is_concrete(start) }
+  claim every instance, _ in result { catalog.is_concrete(instance) }
+
   var bodies = Map<Type, Body>(), waiting = copy starts
   while waiting.pop() is some(instance) {
+    invariant every next in waiting { catalog.is_concrete(next) }
+    invariant every done, _ in bodies { catalog.is_concrete(done) }
+
     if bodies.has(instance) { continue }
     body = body_of(catalog, instance)
     waiting.append(body.targets())
     bodies[instance] = body
+    proof targets_are_concrete(catalog)
   }
 
   bodies
 }
 
-pub fn body_of(catalog: Catalog, instance: Type) -> Body {
+fn body_of(catalog: Catalog, instance: Type) -> Body {
+  claim if catalog.is_concrete(instance) { result.is_well_formed(catalog.declarations, []) }
+
   :named(name, arguments) = instance else panic("only a declared type has a body")
   declaration = catalog.declarations[name]
   declaration.body.map_fields(fields => fields.map(field => Field {
     ..field,
-    type: field.type.substituted(declaration.parameters, arguments),
+    type: substitute(field.type, declaration.parameters, arguments),
   }))
+}
+
+// Replaces each parameter with the argument at the same position.
+fn substitute(type: Type, parameters: [Text], arguments: [Type]) -> Type {
+  claim every declared: Map<Text, Declaration> {
+    if is_well_formed(type, declared, parameters)
+        and every each in arguments { is_well_formed(each, declared, []) } {
+      is_well_formed(result, declared, [])
+    }
+  }
+
+  match type {
+    :boolean | :integer | :number | :text | :anything => type
+    :list(inner) => :list(substitute(inner, parameters, arguments))
+    :map(inner) => :map(substitute(inner, parameters, arguments))
+    :nullable(inner) => :nullable(substitute(inner, parameters, arguments))
+    :named(name, inner) => :named(name, inner.map(each => substitute(each, parameters, arguments)))
+    :parameter(name) => arguments[parameters.find(name) else panic("a Catalog checks parameters")]
+  }
+}
+
+pub proof fn targets_are_concrete(catalog: Catalog) {
+  claim every type: Type {
+    every target: Type {
+      if catalog.is_concrete(type) and type.holds(target) { catalog.is_concrete(target) }
+    }
+  } by {
+    target_is_concrete(catalog, type)
+  }
+}
+
+proof fn target_is_concrete(catalog: Catalog, type: Type) {
+  claim every target: Type {
+    if catalog.is_concrete(type) and type.holds(target) { catalog.is_concrete(target) }
+  }
+
+  if type is :list(inner) | :map(inner) | :nullable(inner) { target_is_concrete(catalog, inner) }
 }

@@ -4,7 +4,7 @@
 // Each head takes a fixed number of arguments, so a name has only one reading even without
 // brackets. No counter is needed to keep names apart, and adding a type never renames another.
 
-import ./declarations { Declaration, is_well_formed }
+import ./declarations { Declaration, has_valid_names, is_well_formed }
 import ./types { Type }
 import ./views { View }
 
@@ -82,6 +82,7 @@ pub proof fn names_are_unique(
   b: Type,
   b_view: View?,
 ) {
+  require has_valid_names(declared)
   require is_well_formed(a, declared, []), is_well_formed(b, declared, [])
   require name_of(a, a_view) == name_of(b, b_view)
   claim identical(a, b) and a_view == b_view
@@ -96,6 +97,7 @@ proof fn reads_one_type(
   b: Type,
   b_rest: [u8],
 ) {
+  require has_valid_names(declared)
   require is_well_formed(a, declared, []), is_well_formed(b, declared, [])
   require ends_a_word(a_rest), ends_a_word(b_rest)
   require spelling(a) + a_rest == spelling(b) + b_rest
@@ -120,7 +122,7 @@ proof fn reads_arguments(
   b: [Type],
   b_rest: [u8],
 ) {
-  require 0 <= from <= a.size, a.size == b.size
+  require has_valid_names(declared), 0 <= from <= a.size, a.size == b.size
   require every type in a { is_well_formed(type, declared, []) }
   require every type in b { is_well_formed(type, declared, []) }
   require ends_a_word(a_rest), ends_a_word(b_rest)

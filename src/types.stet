@@ -56,18 +56,6 @@ pub fn Type.target(self) -> Type? {
   }
 }
 
-// Replaces each parameter with the argument at the same position.
-pub fn Type.substituted(self, parameters: [Text], arguments: [Type]) -> Type {
-  match self {
-    :boolean | :integer | :number | :text | :anything => self
-    :list(inner) => :list(inner.substituted(parameters, arguments))
-    :map(inner) => :map(inner.substituted(parameters, arguments))
-    :nullable(inner) => :nullable(inner.substituted(parameters, arguments))
-    :named(name, inner) => :named(name, inner.map(each => each.substituted(parameters, arguments)))
-    :parameter(name) => arguments[parameters.find(name) else panic("a Catalog checks parameters")]
-  }
-}
-
 // Whether a declaration may have this name. A definition's name is the heads of its type, joined by
 // hyphens, so a name that had one or was a built-in type's could make two types read alike.
 pub fn is_valid_name(name: Str) -> Bool {
