@@ -16,6 +16,12 @@ pub fn Catalog.new(declarations: [Declaration]) -> Catalog fails Refusal {
     every declaration in declarations { not tags_collide(declaration.body) }
   }
 
+  claim if succeeds {
+    every name, kept in result.declarations {
+      kept.name == name and any given in declarations { identical(kept, given) }
+    }
+  }
+
   if least_repeated(declarations.map(each => each.name)) is some(name) {
     fail Refusal { place: name, reason: :duplicate_declaration }
   }

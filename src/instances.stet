@@ -10,11 +10,13 @@ import ./types { Type }
 pub fn instantiate(catalog: Catalog, starts: [Type]) -> Map<Type, Body> {
   proved require every start in starts { catalog.is_concrete(start) }
   claim every instance, _ in result { catalog.is_concrete(instance) }
+  claim every instance, body in result { is_as_declared(catalog, instance, body) }
 
   var bodies = Map<Type, Body>(), waiting = copy starts
   while waiting.pop() is some(instance) {
     invariant every next in waiting { catalog.is_concrete(next) }
     invariant every done, _ in bodies { catalog.is_concrete(done) }
+    invariant every done, its_body in bodies { is_as_declared(catalog, done, its_body) }
 
     if bodies.has(instance) { continue }
     body = body_of(catalog, instance)
@@ -28,6 +30,7 @@ pub fn instantiate(catalog: Catalog, starts: [Type]) -> Map<Type, Body> {
 
 fn body_of(catalog: Catalog, instance: Type) -> Body {
   claim if catalog.is_concrete(instance) { result.is_well_formed(catalog.declarations, []) }
+  claim is_as_declared(catalog, instance, result)
 
   :named(name, arguments) = instance else panic("only a declared type has a body")
   declaration = catalog.declarations[name]
@@ -54,6 +57,21 @@ fn substitute(type: Type, parameters: [Text], arguments: [Type]) -> Type {
     :named(name, inner) => :named(name, inner.map(each => substitute(each, parameters, arguments)))
     :parameter(name) => arguments[parameters.find(name) else panic("a Catalog checks parameters")]
   }
+}
+
+// Whether each field is as its author declared it, apart from its type. So one that was write-only
+// still is.
+spec fn is_as_declared(catalog: Catalog, instance: Type, body: Body) -> Bool {
+  :named(name, _) = instance else return false
+  declaration = catalog.declarations.get(name) else return false
+  declared = declaration.body.field_lists()
+  body.field_lists().size == declared.size
+    and every at, fields in body.field_lists() { differ_only_in_types(fields, declared[at]) }
+}
+
+spec fn differ_only_in_types(fields: [Field], declared: [Field]) -> Bool {
+  fields.size == declared.size
+    and every at, field in fields { identical(field, Field { ..declared[at], type: field.type }) }
 }
 
 pub proof fn targets_are_concrete(catalog: Catalog) {
