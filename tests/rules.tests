@@ -1,0 +1,79 @@
+// Tries the rules in NOTES.md on the JSON that comes out, for generated declarations.
+
+import json { Tree }
+import schemadoc { Document, Refusal, Root, input, output }
+import ./reader { Reader }
+import ./worlds { World }
+
+fn publish(world: World) -> Document? {
+  schemadoc.document(world.declared, world.roots) catch Refusal { reason: :endless_expansion, .. } {
+    return none
+  }
+}
+
+fn schema_of(published: Document, root: Root) -> Tree {
+  published.schema_of(root) else panic("{root} is a root")
+}
+
+// Checks each root's schema, and returns the reference of each instance and view that they reach.
+fn read_back(world: World, published: Document) -> Map<Root, Text> {
+  var client = Reader { document: json.parse(published.json()).tree(), declared: world.declared }
+  for root in world.roots {
+    client.expect_schema(schema_of(published, root), root.type, root.view)
+  }
+
+  client.reached
+}
+
+test "every reference leads to the right shape, and every definition is used" (seed: u32) {
+  world = worlds.world(seed)
+  published = publish(world) else return
+  references = Set.of(read_back(world, published).values())
+  expect references.size == published.tree().at("$defs").entries().count()
+}
+
+test "a view never mentions a field that it hides" (seed: u32, view: schemadoc.View) {
+  var world = worlds.world(seed)
+  world.roots.retain(root => root.view == view)
+  published = publish(world) else return
+  expect not published.json().contains(if view == :output { "secret" } else { "stamp" })
+}
+
+test "a type is split exactly when its views differ, whatever the roots are" (seed: u32) {
+  var world = worlds.world(seed)
+  reached = read_back(world, publish(world) else return)
+  world.roots = reached.keys().flat_map(root => [input(root.type), output(root.type)])
+  both = schemadoc.document(world.declared, world.roots)
+  tree = both.tree()
+  for root, reference in reached {
+    expect schema_of(both, root).at("$ref").text() == reference
+
+    (sent, returned) = (schema_of(both, input(root.type)), schema_of(both, output(root.type)))
+    var met = Set<(Text, Text)>()
+    expect (sent == returned) == reader.are_equivalent(tree, sent, returned, edit met)
+  }
+}
+
+test "declaration order doesn't change the document" (seed: u32, order: u32) {
+  world = worlds.world(seed)
+  expect publish(worlds.shuffled(world, order))?.json() == publish(world)?.json()
+}
+
+test "most worlds are accepted, and have plenty of both shared and split definitions" {
+  var accepted = 0, shared = 0, split = 0
+  for seed in 0..200 {
+    published = publish(worlds.world(u32(seed))) else continue
+    accepted += 1
+    tree = published.tree()
+    for member in tree.at("$defs").entries() {
+      if member.name.ends_with("-Input") or member.name.ends_with("-Output") {
+        split += 1
+      } else {
+        shared += 1
+      }
+    }
+  }
+
+  expect 150 <= accepted < 200
+  expect shared >= 300 and split >= 300
+}
