@@ -1,0 +1,38 @@
+// Sizes that no generated world reaches.
+
+import schemadoc { all_roots, case, document, field, named, output, record, variant, write_only }
+
+const size = 20_000
+
+test "one write-only field splits a long ring of records, and stays out of the output" {
+  ring = List.filled_by(size, at => {
+    next = field("next", :nullable(named("R{(at + 1) % size}")))
+    record("R{at}", if at == size - 1 { [next, write_only("secret", :text)] } else { [next] })
+  })
+
+  expect document(ring, all_roots(ring)).tree().at("$defs").entries().count() == 2 * size
+  expect not document(ring, [output(named("R0"))]).json().contains("secret")
+}
+
+test "a record may have many fields, and a variant many cases" {
+  declared = [
+    record("Wide", List.filled_by(size, at => field("field{at}", named("Many")))),
+    variant("Many", "kind", List.filled_by(size, at => case("case{at}"))),
+  ]
+
+  tree = document(declared, all_roots(declared)).tree()
+  expect tree.at("$defs").at("Wide").at("properties").entries().count() == size
+  expect tree.at("$defs").at("Many").at("oneOf").items().count() == size
+}
+
+test "generics may be nested deeply" {
+  declared = [
+    record("Box", [field("item", :parameter("T"))]).generic(["T"]),
+    record("Login", [field("user", :text), write_only("secret", :text)]),
+  ]
+
+  var type = named("Login")
+  for _ in 0..300 { type = named("Box", [:list(type)]) }
+  written = document(declared, [output(type)]).json()
+  expect written.contains("user") and not written.contains("secret")
+}
