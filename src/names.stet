@@ -132,7 +132,6 @@ proof fn reads_arguments(
   if from < a.size {
     a_after = spelling_of_arguments(a, from + 1) + a_rest
     b_after = spelling_of_arguments(b, from + 1) + b_rest
-    prove spelling(a[from]) + a_after == (spelling_of_arguments(a, from) + a_rest)[1..]
     reads_one_type(declared, a[from], a_after, b[from], b_after)
     reads_arguments(declared, from + 1, a, a_rest, b, b_rest)
   }
@@ -142,7 +141,4 @@ proof fn reads_one_word(a: [u8], a_rest: [u8], b: [u8], b_rest: [u8]) {
   require not a.has('-'), not b.has('-'), ends_a_word(a_rest), ends_a_word(b_rest)
   require a + a_rest == b + b_rest
   claim a == b and a_rest == b_rest
-
-  prove if a.size < b.size { (a + a_rest)[a.size] == b[a.size] }
-  prove if b.size < a.size { (b + b_rest)[b.size] == a[b.size] }
 }
