@@ -17,3 +17,19 @@
 4. A type has two versions only if its views differ.
 5. A variant whose tags collide is refused.
 6. The order in which I declare things doesn't change the document.
+
+## Other rules
+- A type whose views differ keeps its `-Input` or `-Output` even if the roots use only one view.
+- Names and tags are compared byte for byte, so `card` and `Card` don't collide.
+- A read-only field and a write-only one can't share a name.
+- A variant or an enumeration with no cases is allowed, and accepts nothing. So is a document with
+  no roots.
+- Of `optional` and `defaulted`, the last one called on a field wins.
+- Every declaration is checked, but defaults are checked only in the types that the roots lead to,
+  through the fields of either view.
+- A default has the shape of an input. An integer's is written in digits alone, so 1.0 is refused.
+  A formatted text's only has to be a string.
+- A read-only field's default is neither published nor checked.
+- A generic type that passes itself a larger argument is refused even if it does so inside an
+  argument that no field uses.
+- If there are several mistakes, one is reported, and declaration order doesn't change which.

@@ -1,3 +1,93 @@
 # schemadoc
-A Stet package that writes one JSON Schema document from descriptions of records and variants, with
-an input view and an output view of each.
+A Stet package that writes one JSON Schema document (draft 2020-12) from descriptions of records,
+variants and generic types. Each type has an input view, for what callers send, and an output view,
+for what the service sends back. The two share a definition unless they differ.
+
+Add it with `stet add PATH local/schemadoc`, where PATH is this folder.
+
+```stet
+import local/schemadoc { field, input, named, output, read_only, record, write_only }
+
+fn main() {
+  declared = [
+    record("Address", [field("city", :text)]),
+    record("User", [
+      read_only("id", :integer),
+      write_only("password", :text),
+      field("role", :text).defaulted(:text("member")),
+      field("address", named("Address")).optional(),
+    ]),
+    record("Page", [field("items", :list(:parameter("T")))]).generic(["T"]),
+  ]
+
+  roots = [input(named("User")), output(named("Page", [named("User")]))]
+  Console.print(schemadoc.document(declared, roots).json())
+}
+```
+
+That document defines `Address`, `Page-User-Output`, `User-Input` and `User-Output`. demo/main.stet
+has a variant and a recursive type too. Build it with `stet build demo/main.stet -o tmp/demo`.
+
+## Describing types
+| Declaration | Its JSON |
+|-|-|
+| `record(name, fields)` | An object with those fields and no others |
+| `variant(name, "kind", [case("cash"), case("card", fields)])` | An object whose member `kind` names its case |
+| `enumeration(name, ["free", "plus"])` | One of those strings |
+| `formatted_text(name, "date-time")` | A string in that format |
+
+A field's type is `:boolean`, `:integer`, `:number`, `:text`, `:anything`, `:list(t)`, `:map(t)`,
+`:nullable(t)` or `named(name, arguments)`. In a declaration that's `.generic(["T"])`, it can also be
+`:parameter("T")`. `.described(text)` adds a description to a declaration, a case or a field.
+
+| Field | In an input | In an output |
+|-|-|-|
+| `field(name, type)` | Required | Required |
+| `read_only(name, type)` | Not allowed | Required |
+| `write_only(name, type)` | Required | Not allowed |
+| with `.optional()`, where it's allowed | Optional | Optional |
+| with `.defaulted(value)`, where it's allowed | Optional, with that `json.Tree` as its default | Required |
+
+## Making the document
+`document(declared, roots)` defines what its roots lead to. A root is `input(type)` or `output(type)`,
+and `all_roots(declared)` gives both for each declaration that isn't generic.
+
+| Call | What it returns |
+|-|-|
+| `.json()` | The document, as indented text |
+| `.tree()` | The same as a `json.Tree`, to which you can add an `$id` or a `title` |
+| `.schema_of(root, base)` | One root's schema, such as `{"$ref": "types.json#/$defs/User-Input"}`. `base` is optional |
+
+The document as a whole accepts what *any* root accepts. So check a request or a response against
+the schema of its own root.
+
+A definition's name lists its type from left to right, and then the view if the type is split, as in
+`Pair-list-User-text-Output`. Adding a root or an unrelated type never renames one.
+
+`document` fails with a `Refusal`, which has a `place` and a `reason`, and prints as
+`Payment: two cases have the tag "card"`. It refuses:
+- two cases with one tag, or a case's field that's named like the variant's tag member
+- a declaration, a field or a parameter that's declared twice
+- an unknown type or parameter, or the wrong number of arguments
+- a type's name that's empty, has a hyphen, or is a built-in type's, such as `list`
+- a generic type that would expand forever, such as a `Nest<T>` that holds a `Nest<list<T>>`
+- a default that a caller couldn't send for its field
+
+There are no limits on size, and generics can describe a document that's exponentially larger than
+they are. So don't pass it declarations from people you don't trust.
+
+## What's proved
+These are proved of the definitions that the package works out, before they're written as JSON, for
+every call that returns.
+- Every reference leads to a definition.
+- Views that share a name are of the same type, with the same fields and the same references.
+- No output has a write-only field or a default value, and no input has a read-only field, at any
+  depth. Each view keeps all the other fields that were declared.
+- A type is split only if its own fields differ between the views, or it leads to one whose do.
+- A variant whose tags collide is refused.
+
+These are only tested: that the JSON says what the definitions do, that declaration order doesn't
+change it, that each argument replaces the right parameter, that only split types have a view in
+their names, the other refusals, and that sound declarations get a document at all. The tests read
+generated documents back as a client would, go up to 20,000 types, and give the demo's document to
+Python's `jsonschema` where it's installed.
