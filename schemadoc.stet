@@ -4,7 +4,7 @@
 pub module
 
 import json
-import ./src/catalog { Catalog }
+import ./src/catalog { Catalog, tags_collide }
 import ./src/declarations
 import ./src/defaults
 import ./src/definitions { Definitions, TypeView }
@@ -31,6 +31,19 @@ pub type Document { definitions: Definitions, roots: Set<Root> }
 // Returns the document that describes these roots, and all that they refer to. Every declaration is
 // checked even if no root leads to it, apart from its defaults.
 pub fn document(declared: [Declaration], roots: [Root]) -> Document fails Refusal {
+  claim if any each in declared { tags_collide(each.body) } { fails }
+
+  // The roots' own references resolve. Definitions claims the same of all the others.
+  claim if succeeds {
+    every root in roots {
+      every type: Type {
+        if root.type.holds(type) {
+          result.definitions.entries.has(TypeView { type, view: root.view })
+        }
+      }
+    }
+  }
+
   catalog = Catalog.new(declared)
   for root in roots.sorted_by(root => "{root.type}") { catalog.check_root(root.type) }
 
