@@ -10,74 +10,147 @@ pub data Reader {
   reached: Map<Root, Text> = Map(),  // The reference that was followed for each instance and view
 }
 
-// Expects the schema, and all that it refers to, to describe exactly this view of the type.
-pub fn Reader.expect_schema(edit self, schema: Tree, type: Type, view: View) {
+// Expects the schema, and all that it refers to, to describe exactly this view of the type. Each
+// keyword is removed as it's checked, and none may be left.
+pub fn Reader.expect_schema(edit self, take schema: Tree, type: Type, view: View) {
   match type {
-    :text => expect schema.at("type").text() == "string"
-    :list(item) => @expect_schema(schema.at("items").tree(), item, view)
-    :map(value) => @expect_schema(schema.at("additionalProperties").tree(), value, view)
-    :nullable(inner) => @expect_schema(schema.at("anyOf").item(0).tree(), inner, view)
+    :boolean | :integer | :number => expect_text(edit schema, "type", "{type}")
+    :text => expect_text(edit schema, "type", "string")
+    :anything => {}
+    :list(item) => {
+      expect_text(edit schema, "type", "array")
+      @expect_schema(removed(edit schema, "items"), item, view)
+    }
+    :map(value) => {
+      expect_text(edit schema, "type", "object")
+      @expect_schema(removed(edit schema, "additionalProperties"), value, view)
+    }
+    :nullable(inner) => {
+      choices = removed_choices(edit schema, "anyOf")
+      expect choices.size == 2 and choices[1].json() == `{"type":"null"}`
+      @expect_schema(choices[0], inner, view)
+    }
     :named(name, arguments) => {
-      reference = schema.at("$ref").text()
+      :text(reference) = removed(edit schema, "$ref") else panic("a reference is a string")
       if @reached.put(Root { type, view }, reference) is some(earlier) {
         expect reference == earlier
       } else {
         @expect_definition(follow(@document, reference), name, arguments, view)
       }
     }
-    else => panic("no world has a {type}")
+    :parameter(name) => panic("{name} was bound")
   }
+
+  expect schema.json() == `{}`
 }
 
-fn Reader.expect_definition(edit self, schema: Tree, name: Str, arguments: [Type], view: View) {
+fn Reader.expect_definition(
+  edit self,
+  take schema: Tree,
+  name: Str,
+  arguments: [Type],
+  view: View,
+) {
   declaration =
     copy @declared.first_where(each => each.name == name) else panic("{name} is declared")
   var bindings = Map<Text, Type>()
   for at, parameter in declaration.parameters { bindings[parameter] = arguments[at] }
 
+  expect_description(edit schema, declaration.description)
   match declaration.body {
-    :record(fields) => @expect_object(schema, [], fields, bindings, view)
+    :record(fields) => return @expect_object(schema, none, fields, bindings, view)
     :variant(tag_field, cases) => {
-      choices = schema.at("oneOf").items().map(choice => choice.tree())
+      choices = removed_choices(edit schema, "oneOf")
       expect choices.size == cases.size
-      for case in cases {
-        tagged = choices.filter(
-          choice => choice.at("properties").at(tag_field).at("const").text() == case.tag
-        )
-        expect tagged.size == 1
-        @expect_object(tagged[0], [tag_field], case.fields, bindings, view)
+      for at, case in cases.sorted_by(case => case.tag[..]) {
+        var choice = copy choices[at]
+        expect_description(edit choice, case.description)
+        @expect_object(choice, (tag_field, case.tag), case.fields, bindings, view)
       }
     }
-    :enumeration(tags) => expect schema.at("enum").decode<List<Text>>() == tags.sorted()
-    :formatted_text(format) => expect schema.at("format").text() == format
+    :enumeration(tags) => {
+      expect_text(edit schema, "type", "string")
+      choices = removed_choices(edit schema, "enum")
+      expect choices == tags.sorted().map(tag => Tree.text(tag))
+    }
+    :formatted_text(format) => {
+      expect_text(edit schema, "type", "string")
+      expect_text(edit schema, "format", format)
+    }
   }
+
+  expect schema.json() == `{}`
 }
 
+// For a case of a variant, `tagged` is the tag's member and its value.
 fn Reader.expect_object(
   edit self,
-  schema: Tree,
-  tag_fields: [Text],
+  take schema: Tree,
+  tagged: (Text, Text)?,
   fields: [Field],
   bindings: Map<Text, Type>,
   view: View,
 ) {
-  var listed = Set.of(tag_fields), required = Set.of(tag_fields)
-  for field in fields {
+  var properties = removed(edit schema, "properties"), required = List<Tree>()
+  if tagged is some((member, tag)) {
+    tag_schema = removed(edit properties, member)
+    expect tag_schema == json.from_members([("const", :text(tag))])
+    required.push(:text(member))
+  }
+
+  for field in fields.sorted_by(field => field.name[..]) {
     if (view, field.access) is (:input, :read_only) | (:output, :write_only) { continue }
-    is_defaulted = field.presence is :defaulted(_)
-    listed.add(field.name)
-    if field.presence is :required or (is_defaulted and view == :output) {
-      required.add(field.name)
+    if (view, field.presence) is (_, :required) | (:output, :defaulted(_)) {
+      required.push(:text(field.name))
     }
 
-    property = schema.at("properties").at(field.name).tree()
-    expect (property.get("default") is not none) == (is_defaulted and view == :input)
+    var property = removed(edit properties, field.name)
+    expect_annotations(edit property, field, view)
     @expect_schema(property, bound(field.type, bindings), view)
   }
 
-  expect Set.of(schema.at("properties").entries().map(member => "{member.name}")) == listed
-  expect (schema.root().get("required")?.decode<Set<Text>>() else Set()) == required
-  expect not schema.at("additionalProperties").bool()
+  expect properties.json() == `{}`
+  if not required.is_empty() { expect_member(edit schema, "required", :list(required)) }
+  expect_text(edit schema, "type", "object")
+  expect schema.json() == `{"additionalProperties":false}`
+}
+
+fn expect_annotations(edit property: Tree, field: Field, view: View) {
+  expect_description(edit property, field.description)
+  if field.access == :read_only { expect_member(edit property, "readOnly", :bool(true)) }
+  if field.access == :write_only { expect_member(edit property, "writeOnly", :bool(true)) }
+  if view == :input and field.presence is :defaulted(value) {
+    published = removed(edit property, "default")
+    expect json.equals(published.json(), value.json())
+  }
+}
+
+fn expect_description(edit schema: Tree, description: Text?) {
+  if description is some(text) { expect_text(edit schema, "description", text) }
+}
+
+fn expect_text(edit schema: Tree, name: Str, text: Str) {
+  expect_member(edit schema, name, :text(text))
+}
+
+fn expect_member(edit schema: Tree, name: Str, value: Tree) {
+  found = removed(edit schema, name)
+  expect found == value
+}
+
+fn removed(edit object: Tree, name: Str) -> Tree {
+  object.remove(name) else panic("{object.json()} has no {name}")
+}
+
+// A list of choices is never empty. Where there are none, the schema has to accept nothing.
+fn removed_choices(edit schema: Tree, keyword: Str) -> List<Tree> {
+  if schema.remove(keyword) is some(:list(choices)) {
+    expect not choices.is_empty()
+    return choices
+  }
+
+  expect_member(edit schema, "not", json.from_members([]))
+  []
 }
 
 fn bound(type: Type, bindings: Map<Text, Type>) -> Type {
@@ -92,8 +165,10 @@ fn bound(type: Type, bindings: Map<Text, Type>) -> Type {
 }
 
 fn follow(document: Tree, reference: Str) -> Tree {
-  name = reference.strip_prefix("#/$defs/") else panic("{reference} is local")
-  document.at("$defs").at(name.replace("~1", "/")).tree()
+  expect reference.bytes.all(c => c.is_letter() or c.is_digit() or "#/$%-._~".bytes.has(c))
+  pointer = reference.percent_decode() else panic("{reference} has a broken escape")
+  ["#", "$defs", token] = pointer.split('/').list() else panic("{reference} names a definition")
+  document.at("$defs").at(token.replace("~1", "/").replace("~0", "~")).tree()
 }
 
 // Whether two schemas are the same once every reference is followed. A pair of references that's

@@ -3,9 +3,25 @@
 import random
 import schemadoc { Body, Case, Declaration, Field, Root, Type, named }
 
-// These are chosen to look like the views' suffixes, the built-in types and each other.
-const type_names: List<Text> = ["A", "Input", "Output", "A_Input", "A.Input", "List", "a/b"]
+// These are chosen to look like the views' suffixes, the built-in types and each other's escapes.
+const type_names: List<Text> = [
+  "A",
+  "Input",
+  "Output",
+  "A_Input",
+  "A.Input",
+  "List",
+  "a/b",
+  "a~1b",
+  "a%2Fb",
+  `é "#~`,
+]
+
 const parameter_names: List<Text> = ["T", "A"]
+const tag_fields: List<Text> = ["kind", "@type", "zone"]
+const tag_names: List<Text> = ["card", "Card", "cash", "", `é"`]
+const formats: List<Text> = ["date-time", "email"]
+const leaves: List<Type> = [:boolean, :integer, :number, :text, :anything]
 
 pub data World { declared: List<Declaration>, roots: List<Root> }
 
@@ -13,8 +29,9 @@ pub data World { declared: List<Declaration>, roots: List<Root> }
 // world can be refused for is endless expansion.
 pub fn world(seed: u32) -> World {
   var rng = random.new(seed)
-  arities = List.filled_by(2 + rng.below(type_names.size - 1), _ => max(0, rng.below(5) - 2))
-  var maker = Maker { rng, arities }
+  arities = List.filled_by(2 + rng.below(6), _ => max(0, rng.below(5) - 2))
+  names = some_of(edit rng, type_names, arities.size)
+  var maker = Maker { rng, names, arities }
   declared = List.filled_by(arities.size, at => maker.declaration(at))
   roots = List.filled_by(4, at => Root {
     type: maker.type(3, []),
@@ -44,33 +61,57 @@ pub fn shuffled(take original: World, seed: u32) -> World {
   mixed
 }
 
-type Maker { rng: random.Rng, arities: List<Int> }
+pub fn one_of<T: Copy + Owned>(edit rng: random.Rng, choices: [T]) -> T {
+  choices[rng.below(choices.size)]
+}
+
+fn some_of(edit rng: random.Rng, choices: [Text], count: Int) -> List<Text> {
+  var chosen = copy choices
+  rng.shuffle(edit chosen)
+  chosen.truncate(count)
+  chosen
+}
+
+type Maker { rng: random.Rng, names: List<Text>, arities: List<Int> }
 
 fn Maker.declaration(edit self, at: Int) -> Declaration {
-  parameters = parameter_names[..@arities[at]]
-  body: Body = match @rng.below(8) {
-    0 => :enumeration(["x", "y", "z"])
-    1 | 2 => :variant("kind", List.filled_by(1 + @rng.below(3), n => Case {
-      tag: "case{n}",
-      fields: @fields(parameters),
-    }))
+  name = copy @names[at]
+  parameters = some_of(edit @rng, parameter_names, @arities[at])
+  body: Body = match @rng.below(9) {
+    0 => :enumeration(@tags())
+    1 => :formatted_text(one_of(edit @rng, formats))
+    2 | 3 => :variant(
+      one_of(edit @rng, tag_fields),
+      @tags().map(tag => Case { tag, fields: @fields(parameters), description: @description(tag) }),
+    )
     else => :record(@fields(parameters))
   }
 
-  Declaration { name: type_names[at], parameters, body }
+  Declaration { name, parameters, body, description: @description(name) }
+}
+
+fn Maker.tags(edit self) -> List<Text> {
+  count = @rng.below(4)
+  some_of(edit @rng, tag_names, count)
+}
+
+fn Maker.description(edit self, subject: Str) -> Text? {
+  if @rng.below(3) == 0 { "About\n{subject}" } else { none }
 }
 
 // Most fields are plain, so that many types are shared and many are split only by a reference.
 fn Maker.fields(edit self, parameters: [Text]) -> List<Field> {
   List.filled_by(@rng.below(4), n => {
     type = @type(2, parameters)
-    match @rng.below(16) {
+    var field = match @rng.below(16) {
       0 => schemadoc.write_only("secret{n}", type)
       1 => schemadoc.read_only("stamp{n}", type)
       2 => schemadoc.field("field{n}", :nullable(type)).defaulted(:null)
-      3..=5 => schemadoc.field("field{n}", type).optional()
       else => schemadoc.field("field{n}", type)
     }
+
+    field.description = @description(field.name)
+    if @rng.below(5) == 0 { field.optional() } else { field }
   })
 }
 
@@ -82,7 +123,7 @@ fn Maker.type(edit self, depth: Int, parameters: [Text]) -> Type {
     2 if depth > 0 => :nullable(@type(depth - 1, parameters))
     3..=5 if not parameters.is_empty() => :parameter(parameters[@rng.below(parameters.size)])
     0..=10 if depth > 0 or @arities[at] == 0 =>
-      named(type_names[at], List.filled_by(@arities[at], _ => @type(depth - 1, parameters)))
-    else => :text
+      named(copy @names[at], List.filled_by(@arities[at], _ => @type(depth - 1, parameters)))
+    else => one_of(edit @rng, leaves)
   }
 }
