@@ -51,11 +51,8 @@ fn Reader.expect_definition(
   arguments: [Type],
   view: View,
 ) {
-  declaration =
-    copy @declared.first_where(each => each.name == name) else panic("{name} is declared")
-  var bindings = Map<Text, Type>()
-  for at, parameter in declaration.parameters { bindings[parameter] = arguments[at] }
-
+  declaration = declaration_of(@declared, name)
+  bindings = bindings_of(declaration, arguments)
   expect_description(edit schema, declaration.description)
   match declaration.body {
     :record(fields) => return @expect_object(schema, none, fields, bindings, view)
@@ -153,7 +150,17 @@ fn removed_choices(edit schema: Tree, keyword: Str) -> List<Tree> {
   []
 }
 
-fn bound(type: Type, bindings: Map<Text, Type>) -> Type {
+pub fn declaration_of(declared: [Declaration], name: Str) -> Declaration {
+  declared.first_where(each => each.name == name) else panic("{name} is declared")
+}
+
+pub fn bindings_of(declaration: Declaration, arguments: [Type]) -> Map<Text, Type> {
+  var bindings = Map<Text, Type>()
+  for at, parameter in declaration.parameters { bindings[parameter] = arguments[at] }
+  bindings
+}
+
+pub fn bound(type: Type, bindings: Map<Text, Type>) -> Type {
   match type {
     :parameter(name) => bindings[name]
     :list(inner) => :list(bound(inner, bindings))
@@ -164,7 +171,7 @@ fn bound(type: Type, bindings: Map<Text, Type>) -> Type {
   }
 }
 
-fn follow(document: Tree, reference: Str) -> Tree {
+pub fn follow(document: Tree, reference: Str) -> Tree {
   expect reference.bytes.all(c => c.is_letter() or c.is_digit() or "#/$%-._~".bytes.has(c))
   pointer = reference.percent_decode() else panic("{reference} has a broken escape")
   ["#", "$defs", token] = pointer.split('/').list() else panic("{reference} names a definition")

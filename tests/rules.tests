@@ -1,15 +1,9 @@
 // Tries the rules in NOTES.md on the JSON that comes out, for generated declarations.
 
 import json { Tree }
-import schemadoc { Document, Refusal, Root, input, output }
+import schemadoc { Document, Root, input, output }
 import ./reader { Reader }
 import ./worlds { World }
-
-fn publish(world: World) -> Document? {
-  schemadoc.document(world.declared, world.roots) catch Refusal { reason: :endless_expansion, .. } {
-    return none
-  }
-}
 
 fn schema_of(published: Document, root: Root) -> Tree {
   published.schema_of(root) else panic("{root} is a root")
@@ -27,7 +21,7 @@ fn read_back(world: World, published: Document) -> Map<Root, Text> {
 
 test "every reference leads to the right shape, and every definition is used" (seed: u32) {
   world = worlds.world(seed)
-  published = publish(world) else return
+  published = world.publish() else return
   references = Set.of(read_back(world, published).values())
   expect references.size == published.tree().at("$defs").entries().count()
 }
@@ -35,13 +29,13 @@ test "every reference leads to the right shape, and every definition is used" (s
 test "a view never mentions a field that it hides" (seed: u32, view: schemadoc.View) {
   var world = worlds.world(seed)
   world.roots.retain(root => root.view == view)
-  published = publish(world) else return
+  published = world.publish() else return
   expect not published.json().contains(if view == :output { "secret" } else { "stamp" })
 }
 
 test "a type is split exactly when its views differ, whatever the roots are" (seed: u32) {
   var world = worlds.world(seed)
-  reached = read_back(world, publish(world) else return)
+  reached = read_back(world, world.publish() else return)
   world.roots = reached.keys().flat_map(root => [input(root.type), output(root.type)])
   both = schemadoc.document(world.declared, world.roots)
   tree = both.tree()
@@ -56,13 +50,13 @@ test "a type is split exactly when its views differ, whatever the roots are" (se
 
 test "declaration order doesn't change the document" (seed: u32, order: u32) {
   world = worlds.world(seed)
-  expect publish(worlds.shuffled(world, order))?.json() == publish(world)?.json()
+  expect worlds.shuffled(world, order).publish()?.json() == world.publish()?.json()
 }
 
 test "most worlds are accepted, and have plenty of both shared and split definitions" {
   var accepted = 0, shared = 0, split = 0
   for seed in 0..200 {
-    published = publish(worlds.world(u32(seed))) else continue
+    published = worlds.world(u32(seed)).publish() else continue
     accepted += 1
     tree = published.tree()
     for member in tree.at("$defs").entries() {

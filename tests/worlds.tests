@@ -1,7 +1,8 @@
 // Makes up small sets of declarations that refer to each other freely.
 
 import random
-import schemadoc { Body, Case, Declaration, Field, Root, Type, named }
+import schemadoc { Body, Case, Declaration, Document, Field, Refusal, Root, Type, named }
+import ./values { Sampler }
 
 // These are chosen to look like the views' suffixes, the built-in types and each other's escapes.
 const type_names: List<Text> = [
@@ -21,7 +22,7 @@ const parameter_names: List<Text> = ["T", "A"]
 const tag_fields: List<Text> = ["kind", "@type", "zone"]
 const tag_names: List<Text> = ["card", "Card", "cash", "", `é"`]
 const formats: List<Text> = ["date-time", "email"]
-const leaves: List<Type> = [:boolean, :integer, :number, :text, :anything]
+pub const leaves: List<Type> = [:boolean, :integer, :number, :text, :anything]
 
 pub data World { declared: List<Declaration>, roots: List<Root> }
 
@@ -32,13 +33,20 @@ pub fn world(seed: u32) -> World {
   arities = List.filled_by(2 + rng.below(6), _ => max(0, rng.below(5) - 2))
   names = some_of(edit rng, type_names, arities.size)
   var maker = Maker { rng, names, arities }
-  declared = List.filled_by(arities.size, at => maker.declaration(at))
+  var declared = List.filled_by(arities.size, at => maker.declaration(at))
+  add_defaults(edit declared, seed)
   roots = List.filled_by(4, at => Root {
     type: maker.type(3, []),
     view: if at < 2 { :input } else { :output },
   })
 
   World { declared, roots: roots + schemadoc.all_roots(declared) }
+}
+
+pub fn World.publish(self) -> Document? {
+  schemadoc.document(@declared, @roots) catch Refusal { reason: :endless_expansion, .. } {
+    return none
+  }
 }
 
 // The same world, with its declarations, cases, tags, fields and roots in another order.
@@ -59,6 +67,26 @@ pub fn shuffled(take original: World, seed: u32) -> World {
   }
 
   mixed
+}
+
+// This comes last, since a field's default may be a value of any declaration.
+fn add_defaults(edit declared: List<Declaration>, seed: u32) {
+  var sampler = Sampler { rng: random.new(~seed), declared }
+  for edit declaration in declared {
+    match edit declaration.body {
+      :record(fields) => default_some(edit fields, edit sampler)
+      :variant(_, cases) => for edit case in cases { default_some(edit case.fields, edit sampler) }
+      :enumeration(_) | :formatted_text(_) => {}
+    }
+  }
+}
+
+fn default_some(edit fields: List<Field>, edit sampler: Sampler) {
+  for edit field in fields {
+    if sampler.rng.below(6) == 0 and sampler.value(field.type, 3) is some(value) {
+      field.presence = :defaulted(value)
+    }
+  }
 }
 
 pub fn one_of<T: Copy + Owned>(edit rng: random.Rng, choices: [T]) -> T {
@@ -106,7 +134,7 @@ fn Maker.fields(edit self, parameters: [Text]) -> List<Field> {
     var field = match @rng.below(16) {
       0 => schemadoc.write_only("secret{n}", type)
       1 => schemadoc.read_only("stamp{n}", type)
-      2 => schemadoc.field("field{n}", :nullable(type)).defaulted(:null)
+      2 => schemadoc.field("field{n}", :nullable(type))
       else => schemadoc.field("field{n}", type)
     }
 
