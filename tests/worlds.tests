@@ -1,7 +1,8 @@
 // Makes up small sets of declarations that refer to each other freely.
 
 import random
-import schemadoc { Body, Case, Declaration, Document, Field, Refusal, Root, Type, named }
+import schemadoc { Body, Case, Declaration, Document, Field, Root, Type, named }
+import ./growth
 import ./values { Sampler }
 
 // These are chosen to look like the views' suffixes, the built-in types and each other's escapes.
@@ -43,10 +44,18 @@ pub fn world(seed: u32) -> World {
   World { declared, roots: roots + schemadoc.all_roots(declared) }
 }
 
+// Returns none if the world expands endlessly, which the package and the model have to agree on.
 pub fn World.publish(self) -> Document? {
-  schemadoc.document(@declared, @roots) catch Refusal { reason: :endless_expansion, .. } {
+  endless = @declared.map(each => each.name).filter(name => growth.is_endless(@declared, name))
+  if endless.is_empty() { return schemadoc.document(@declared, @roots) }
+
+  // With no roots, the call ends even if the package misses the growth.
+  _ = schemadoc.document(@declared, []) catch refusal {
+    expect refusal.reason == :endless_expansion and endless.has(refusal.place)
     return none
   }
+
+  panic("{endless} should have been refused")
 }
 
 // The same world, with its declarations, cases, tags, fields and roots in another order.
