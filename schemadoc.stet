@@ -45,7 +45,7 @@ pub fn document(declared: [Declaration], roots: [Root]) -> Document fails Refusa
   }
 
   catalog = Catalog.new(declared)
-  for root in roots.sorted_by(root => "{root.type}") { catalog.check_root(root.type) }
+  catalog.check_roots(roots.map(root => root.type))
 
   starts = roots.filter_map(root => TypeView { type: try root.type.target(), view: root.view })
   proof instances.targets_are_concrete(catalog)

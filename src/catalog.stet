@@ -36,11 +36,20 @@ pub fn Catalog.new(declarations: [Declaration]) -> Catalog fails Refusal {
   Catalog { declarations: declared }
 }
 
-// Fails unless the type can stand by itself, outside any declaration.
-pub fn Catalog.check_root(self, type: Type) fails Refusal {
-  claim succeeds == @is_concrete(type)
+// Fails unless each type can stand by itself, outside any declaration. Different types may print
+// alike, so it's the whole refusal that decides which is reported, and not just its place.
+pub fn Catalog.check_roots(self, roots: [Type]) fails Refusal {
+  claim succeeds == every type in roots { @is_concrete(type) }
 
-  check_type(@declarations, "{type}", type, [])
+  mistakes = roots.filter_map(type => @mistake_in_root(type))
+  if mistakes.min_by(each => (each.place, "{each}")) is some(refusal) { fail refusal }
+}
+
+fn Catalog.mistake_in_root(self, type: Type) -> Refusal? {
+  claim (result is none) == @is_concrete(type)
+
+  check_type(@declarations, "{type}", type, []) catch refusal { return refusal }
+  none
 }
 
 pub spec fn Catalog.is_concrete(self, type: Type) -> Bool {
