@@ -9,6 +9,7 @@ import ./src/declarations
 import ./src/defaults
 import ./src/definitions { Definitions, TypeView }
 import ./src/instances
+import ./src/ordering
 import ./src/refusals
 import ./src/types
 import ./src/views
@@ -44,7 +45,12 @@ pub fn document(declared: [Declaration], roots: [Root]) -> Document fails Refusa
     }
   }
 
-  catalog = Catalog.new(declared)
+  publish(Catalog.new(declared), ordering.roots_in_order(roots))
+}
+
+fn publish(catalog: Catalog, roots: [Root]) -> Document fails Refusal {
+  claim if succeeds { roots.all(root => catalog.is_concrete(root.type)) }
+
   catalog.check_roots(roots.map(root => root.type))
 
   starts = roots.filter_map(root => TypeView { type: try root.type.target(), view: root.view })

@@ -2,31 +2,50 @@
 
 import ./declarations { Body, Declaration, Field, has_valid_names, is_well_formed }
 import ./expansion
+import ./ordering
 import ./refusals { Refusal }
 import ./types { Type }
 
 pub type Catalog { pub readonly declarations: Map<Text, Declaration> }
   claim has_valid_names(@declarations)
   claim every _, each in @declarations { each.body.is_well_formed(@declarations, each.parameters) }
+  claim every _, each in @declarations { each.body.is_unambiguous() }
 
-// Everything is checked in order of its name, so that the order of the declarations doesn't decide
-// which of several mistakes is reported.
-pub fn Catalog.new(declarations: [Declaration]) -> Catalog fails Refusal {
+// Everything is sorted first, so the order of the declarations doesn't even decide which of several
+// mistakes is reported.
+pub fn Catalog.new(declared: [Declaration]) -> Catalog fails Refusal {
   claim if succeeds {
-    every declaration in declarations { not tags_collide(declaration.body) }
+    every declaration in declared { not tags_collide(declaration.body) }
+  }
+
+  claim if succeeds { result.is_catalog_of(declared) }
+
+  catalog = Catalog.of_sorted(ordering.in_order(declared))
+  prove catalog.is_catalog_of(declared)
+  prove every given in declared { given.body.is_unambiguous() } by {
+    ordering.sorting_keeps_repeats(given.body, catalog.declarations[given.name].body)
+  }
+
+  catalog
+}
+
+fn Catalog.of_sorted(in_order: [Declaration]) -> Catalog fails Refusal {
+  claim if succeeds {
+    in_order.all_distinct(each => each.name) and in_order.all(each => each.body.is_unambiguous())
   }
 
   claim if succeeds {
-    every name, kept in result.declarations {
-      kept.name == name and any given in declarations { identical(kept, given) }
-    }
+    in_order.all(each => identical(result.declarations.get(each.name), some(each)))
   }
 
-  if least_repeated(declarations.map(each => each.name)) is some(name) {
+  claim if succeeds {
+    every name, _ in result.declarations { in_order.any(each => each.name == name) }
+  }
+
+  if least_repeated(in_order.map(each => each.name)) is some(name) {
     fail Refusal { place: name, reason: :duplicate_declaration }
   }
 
-  in_order = declarations.sorted_by(each => each.name[..])
   declared = Map.of(in_order, each => (each.name, each))
   for declaration in in_order { check_declaration(declared, declaration) }
   if expansion.first_endless(in_order) is some(name) {
@@ -34,6 +53,13 @@ pub fn Catalog.new(declarations: [Declaration]) -> Catalog fails Refusal {
   }
 
   Catalog { declarations: declared }
+}
+
+// Whether the catalog has just these declarations, each under its own name.
+pub spec fn Catalog.is_catalog_of(self, declared: [Declaration]) -> Bool {
+  (every given in declared {
+    @declarations.get(given.name) is some(kept) and ordering.is_same_declaration(given, kept)
+  }) and every name, _ in @declarations { declared.any(given => given.name == name) }
 }
 
 // Fails unless each type can stand by itself, outside any declaration. Different types may print
@@ -74,7 +100,7 @@ pub spec fn tags_collide(body: Body) -> Bool {
 
 fn check_declaration(declared: Map<Text, Declaration>, declaration: Declaration) fails Refusal {
   claim if succeeds {
-    not tags_collide(declaration.body) and types.is_valid_name(declaration.name)
+    declaration.body.is_unambiguous() and types.is_valid_name(declaration.name)
   }
 
   claim if succeeds {
@@ -90,7 +116,7 @@ fn check_declaration(declared: Map<Text, Declaration>, declaration: Declaration)
   check_tags(name, body)
   match body {
     :record(fields) => check_fields(declared, name, fields, parameters)
-    :variant(_, cases) => for case in cases.sorted_by(case => case.tag[..]) {
+    :variant(_, cases) => for case in cases {
       check_fields(declared, "{name}.{case.tag}", case.fields, parameters)
     }
     :enumeration(_) | :formatted_text(_) => {}
@@ -112,6 +138,7 @@ fn check_tags(place: Str, body: Body) fails Refusal {
 
 fn check_fields(declared: Map<Text, Declaration>, place: Str, fields: [Field], parameters: [Text])
     fails Refusal {
+  claim if succeeds { fields.all_distinct(field => field.name) }
   claim if succeeds {
     every field in fields { is_well_formed(field.type, declared, parameters) }
   }
@@ -120,7 +147,7 @@ fn check_fields(declared: Map<Text, Declaration>, place: Str, fields: [Field], p
     fail Refusal { place, reason: :duplicate_field(name) }
   }
 
-  for field in fields.sorted_by(field => field.name[..]) {
+  for field in fields {
     check_type(declared, "{place}.{field.name}", field.type, parameters)
   }
 }

@@ -150,3 +150,16 @@ pub spec fn Body.is_well_formed(
 pub spec fn has_valid_names(declared: Map<Text, Declaration>) -> Bool {
   every name, _ in declared { types.is_valid_name(name) }
 }
+
+// Whether each case has a tag of its own, and each member of an object a name of its own.
+pub spec fn Body.is_unambiguous(self) -> Bool {
+  match self {
+    :record(fields) => fields.all_distinct(field => field.name)
+    :variant(tag_field, cases) => cases.all_distinct(case => case.tag) and every case in cases {
+      case.fields.all_distinct(field => field.name)
+        and every field in case.fields { field.name != tag_field }
+    }
+    :enumeration(tags) => tags.all_distinct(tag => tag)
+    :formatted_text(_) => true
+  }
+}

@@ -1,5 +1,5 @@
-// Writes definitions as JSON Schema, draft 2020-12. Whatever an author lists is sorted here, so
-// that the order of their declarations doesn't change the document.
+// Writes definitions as JSON Schema, draft 2020-12. Their fields, cases and tags are already
+// sorted.
 
 import json { Tree }
 import ./declarations { Case, Field }
@@ -51,13 +51,11 @@ fn Writer.definition_schema(self, definition: Definition) -> Tree {
   describe(edit schema, definition.description)
   match definition.body {
     :record(fields) => put_object(edit schema, @properties(fields))
-    :variant(tag_field, cases) => {
-      in_order = cases.sorted_by(case => case.tag[..])
-      put_choices(edit schema, "oneOf", in_order.map(case => @case_schema(tag_field, case)))
-    }
+    :variant(tag_field, cases) =>
+      put_choices(edit schema, "oneOf", cases.map(case => @case_schema(tag_field, case)))
     :enumeration(tags) => {
       put(edit schema, "type", :text("string"))
-      put_choices(edit schema, "enum", tags.sorted().map(tag => Tree.text(tag)))
+      put_choices(edit schema, "enum", tags.map(tag => Tree.text(tag)))
     }
     :formatted_text(format) => {
       put(edit schema, "type", :text("string"))
@@ -82,9 +80,7 @@ fn Writer.case_schema(self, tag_field: Str, case: Case) -> Tree {
 }
 
 fn Writer.properties(self, fields: [Field]) -> List<Property> {
-  var properties = fields.map(field => @property(field))
-  properties.sort_by(property => property.name[..])
-  properties
+  fields.map(field => @property(field))
 }
 
 fn Writer.property(self, field: Field) -> Property {
