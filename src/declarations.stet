@@ -114,6 +114,20 @@ pub spec fn Body.field_lists(self) -> [List<Field>] {
   }
 }
 
+// Whether two bodies are the same apart from their fields.
+pub spec fn Body.has_outline_of(self, other: Body) -> Bool {
+  match self {
+    :record(_) => other is :record(_)
+    :variant(tag_field, cases) => other is :variant(member, others)
+      and member == tag_field
+      and others.size == cases.size
+      and every at, case in cases {
+        case.tag == others[at].tag and case.description == others[at].description
+      }
+    :enumeration(_) | :formatted_text(_) => identical(self, other)
+  }
+}
+
 pub spec fn Body.holds(self, target: Type) -> Bool {
   any fields in @field_lists() {
     any field in fields { field.type.holds(target) }

@@ -42,6 +42,7 @@ fn body_of(catalog: Catalog, instance: Type) -> Body {
 
 // Replaces each parameter with the argument at the same position.
 fn substitute(type: Type, parameters: [Text], arguments: [Type]) -> Type {
+  claim identical(result, type.with_arguments(parameters, arguments))
   claim every declared: Map<Text, Declaration> {
     if is_well_formed(type, declared, parameters)
         and every each in arguments { is_well_formed(each, declared, []) } {
@@ -59,19 +60,27 @@ fn substitute(type: Type, parameters: [Text], arguments: [Type]) -> Type {
   }
 }
 
-// Whether each field is as its author declared it, apart from its type. So one that was write-only
-// still is.
-spec fn is_as_declared(catalog: Catalog, instance: Type, body: Body) -> Bool {
-  :named(name, _) = instance else return false
+// Whether the body is its declaration's, with each parameter replaced by the instance's argument.
+pub spec fn is_as_declared(catalog: Catalog, instance: Type, body: Body) -> Bool {
+  :named(name, arguments) = instance else return false
   declaration = catalog.declarations.get(name) else return false
   declared = declaration.body.field_lists()
-  body.field_lists().size == declared.size
-    and every at, fields in body.field_lists() { differ_only_in_types(fields, declared[at]) }
+  body.has_outline_of(declaration.body)
+    and body.field_lists().size == declared.size
+    and every at, fields in body.field_lists() {
+      are_filled_in(fields, declared[at], declaration.parameters, arguments)
+    }
 }
 
-spec fn differ_only_in_types(fields: [Field], declared: [Field]) -> Bool {
-  fields.size == declared.size
-    and every at, field in fields { identical(field, Field { ..declared[at], type: field.type }) }
+pub spec fn are_filled_in(
+  fields: [Field],
+  declared: [Field],
+  parameters: [Text],
+  arguments: [Type],
+) -> Bool {
+  fields.size == declared.size and every at, field in declared {
+    identical(fields[at], Field { ..field, type: field.type.with_arguments(parameters, arguments) })
+  }
 }
 
 pub proof fn targets_are_concrete(catalog: Catalog) {

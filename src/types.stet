@@ -73,4 +73,20 @@ pub spec fn Type.holds(self, target: Type) -> Bool {
   }
 }
 
+// What a type that's written in a generic declaration means in one of its instances.
+pub spec fn Type.with_arguments(self, parameters: [Text], arguments: [Type]) -> Type {
+  match self {
+    :boolean | :integer | :number | :text | :anything => self
+    :list(inner) => :list(inner.with_arguments(parameters, arguments))
+    :map(inner) => :map(inner.with_arguments(parameters, arguments))
+    :nullable(inner) => :nullable(inner.with_arguments(parameters, arguments))
+    :named(name, inner) =>
+      :named(name, inner.map(each => each.with_arguments(parameters, arguments)))
+    :parameter(name) => {
+      at = parameters.find_where(each => each == name) else return self
+      arguments.get(at) else self
+    }
+  }
+}
+
 expect Type.named("Pair", [:text, :list(:parameter("T"))]).text() == "Pair<text, list<T>>"

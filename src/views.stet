@@ -52,11 +52,13 @@ spec fn is_same_in_both(field: Field) -> Bool {
 }
 
 // Whether a record, or each case of a variant, has the fields that belong in the view and no
-// others.
+// others. All the rest is unchanged, such as a variant's tags and its tag member.
 pub spec fn is_view_of(shown: Body, body: Body, view: View) -> Bool {
-  shown.field_lists().size == body.field_lists().size and every at, fields in body.field_lists() {
-    are_view_of(shown.field_lists()[at], fields, view)
-  }
+  shown.has_outline_of(body)
+    and shown.field_lists().size == body.field_lists().size
+    and every at, fields in body.field_lists() {
+      are_view_of(shown.field_lists()[at], fields, view)
+    }
 }
 
 spec fn are_view_of(shown: [Field], fields: [Field], view: View) -> Bool {
@@ -74,6 +76,7 @@ spec fn stands_for(kept: Field, field: Field, view: View) -> Bool {
   kept.name == field.name
     and identical(kept.type, field.type)
     and kept.access == field.access
+    and kept.description == field.description
     and if is_filled_in {
       kept.presence is :required
     } else {
