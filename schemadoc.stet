@@ -11,6 +11,7 @@ import ./src/definitions { Definitions, TypeView }
 import ./src/instances
 import ./src/ordering
 import ./src/refusals
+import ./src/rules { defines, leaks }
 import ./src/types
 import ./src/views
 import ./src/writing
@@ -45,11 +46,37 @@ pub fn document(declared: [Declaration], roots: [Root]) -> Document fails Refusa
     }
   }
 
-  publish(Catalog.new(declared), ordering.roots_in_order(roots))
+  // Each definition has all that was declared, apart from the fields that its view hides.
+  claim if succeeds {
+    every key, definition in result.definitions.entries {
+      any declaration in declared { defines(definition, key, declaration) }
+    }
+  }
+
+  // No output has a field that was declared write-only. Outputs refer only to outputs.
+  claim if succeeds {
+    every key, definition in result.definitions.entries {
+      every declaration in declared {
+        if key.view == :output and key.type.head() == declaration.name {
+          not leaks(definition.body, declaration.body)
+        }
+      }
+    }
+  }
+
+  catalog = Catalog.new(declared)
+  published = publish(catalog, ordering.roots_in_order(roots))
+  proof rules.definitions_are_as_declared(catalog, declared, published.definitions.entries)
+  published
 }
 
 fn publish(catalog: Catalog, roots: [Root]) -> Document fails Refusal {
   claim if succeeds { roots.all(root => catalog.is_concrete(root.type)) }
+  claim if succeeds {
+    every key, definition in result.definitions.entries {
+      definitions.comes_from(catalog, key, definition)
+    }
+  }
 
   catalog.check_roots(roots.map(root => root.type))
 

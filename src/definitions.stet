@@ -3,6 +3,7 @@
 
 import ./catalog { Catalog }
 import ./declarations { Body }
+import ./instances
 import ./names
 import ./splitting
 import ./types { Type }
@@ -43,6 +44,8 @@ pub fn Definitions.new(
     bodies.get(key.type) is some(body) and views.is_view_of(definition.body, body, key.view)
   }
 
+  claim every key, definition in result.entries { is_described(catalog, key, definition) }
+
   split = splitting.split_instances(bodies)
   var entries = Map<TypeView, Definition>(), waiting = copy starts
   while waiting.pop() is some(key) {
@@ -59,6 +62,7 @@ pub fn Definitions.new(
     }
 
     invariant every done, definition in entries { follows_split(done, definition, split, bodies) }
+    invariant every done, definition in entries { is_described(catalog, done, definition) }
 
     if entries.has(key) { continue }
     body = views.in_view(bodies[key.type], key.view)
@@ -92,6 +96,19 @@ pub fn Definitions.new(
 // The view that a definition's name gives, which is none if both views share it.
 fn named_view(key: TypeView, split: Set<Type>) -> View? {
   if split.has(key.type) { key.view } else { none }
+}
+
+// Whether the definition is a view of an instance of one of the catalog's declarations.
+pub spec fn comes_from(catalog: Catalog, key: TypeView, definition: Definition) -> Bool {
+  is_described(catalog, key, definition) and any whole: Body {
+    instances.is_as_declared(catalog, key.type, whole)
+      and views.is_view_of(definition.body, whole, key.view)
+  }
+}
+
+spec fn is_described(catalog: Catalog, key: TypeView, definition: Definition) -> Bool {
+  catalog.declarations.get(key.type.head()) is some(declaration)
+    and definition.description == declaration.description
 }
 
 spec fn follows_split(

@@ -1,5 +1,4 @@
 import ../schemadoc { field, named, read_only, record, write_only }
-import ./instances
 
 // The names of the definitions that these views of a Team need.
 fn names_for(wanted: [View]) -> List<Text> {

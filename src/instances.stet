@@ -64,11 +64,19 @@ fn substitute(type: Type, parameters: [Text], arguments: [Type]) -> Type {
 pub spec fn is_as_declared(catalog: Catalog, instance: Type, body: Body) -> Bool {
   :named(name, arguments) = instance else return false
   declaration = catalog.declarations.get(name) else return false
-  declared = declaration.body.field_lists()
-  body.has_outline_of(declaration.body)
-    and body.field_lists().size == declared.size
+  is_filled_in(body, declaration.body, declaration.parameters, arguments)
+}
+
+pub spec fn is_filled_in(
+  body: Body,
+  declared: Body,
+  parameters: [Text],
+  arguments: [Type],
+) -> Bool {
+  body.has_outline_of(declared)
+    and body.field_lists().size == declared.field_lists().size
     and every at, fields in body.field_lists() {
-      are_filled_in(fields, declared[at], declaration.parameters, arguments)
+      are_filled_in(fields, declared.field_lists()[at], parameters, arguments)
     }
 }
 

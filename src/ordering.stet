@@ -77,7 +77,7 @@ spec fn are_same_cases(a: [Case], b: [Case]) -> Bool {
     and b.all(y => a.any(x => is_same_case(x, y)))
 }
 
-spec fn is_same_case(a: Case, b: Case) -> Bool {
+pub spec fn is_same_case(a: Case, b: Case) -> Bool {
   a.tag == b.tag and a.description == b.description and is_permutation(a.fields, b.fields)
 }
 

@@ -61,7 +61,7 @@ pub spec fn is_view_of(shown: Body, body: Body, view: View) -> Bool {
     }
 }
 
-spec fn are_view_of(shown: [Field], fields: [Field], view: View) -> Bool {
+pub spec fn are_view_of(shown: [Field], fields: [Field], view: View) -> Bool {
   hidden: Access = if view == :input { :read_only } else { :write_only }
   (every kept in shown {
     kept.access != hidden and any field in fields { stands_for(kept, field, view) }

@@ -1,0 +1,99 @@
+// Joins the claims of the steps. A declaration is `given`, then `sorted`, then instantiated to make
+// it `whole`, and then `shown` in a view.
+
+part of rules
+
+pub proof fn definitions_are_as_declared(
+  catalog: Catalog,
+  declared: [Declaration],
+  entries: Map<TypeView, Definition>,
+) {
+  require catalog.is_catalog_of(declared)
+  require every key, definition in entries { definitions.comes_from(catalog, key, definition) }
+  claim every key, _ in entries { declared.any(given => key.type.head() == given.name) }
+  claim every key, definition in entries {
+    every given in declared {
+      if key.type.head() == given.name {
+        defines(definition, key, given)
+          and (key.view == :input or not leaks(definition.body, given.body))
+      }
+    }
+  } by {
+    definition_is_as_declared(catalog, given, key, definition)
+  }
+}
+
+proof fn definition_is_as_declared(
+  catalog: Catalog,
+  given: Declaration,
+  key: TypeView,
+  definition: Definition,
+) {
+  require catalog.declarations.get(given.name) is some(sorted)
+    and ordering.is_same_declaration(given, sorted)
+  require key.type.head() == given.name, definitions.comes_from(catalog, key, definition)
+  claim defines(definition, key, given)
+  claim key.view == :input or not leaks(definition.body, given.body)
+
+  if key.type is :named(_, arguments) {
+    scope = Scope { parameters: given.parameters, arguments, view: key.view }
+    sorted = catalog.declarations[given.name].body
+    prove every whole: Body {
+      if instances.is_as_declared(catalog, key.type, whole)
+          and views.is_view_of(definition.body, whole, key.view) {
+        scope.shows_body(definition.body, given.body)
+      }
+    } by {
+      body_is_shown(scope, given.body, sorted, whole, definition.body)
+    }
+
+    ordering.sorting_keeps_repeats(given.body, sorted)
+    if key.view == :output { nothing_leaks(scope, given.body, definition.body) }
+  }
+}
+
+proof fn body_is_shown(scope: Scope, given: Body, sorted: Body, whole: Body, shown: Body) {
+  require ordering.is_same_body(given, sorted)
+  require instances.is_filled_in(whole, sorted, scope.parameters, scope.arguments)
+  require views.is_view_of(shown, whole, scope.view)
+  claim scope.shows_body(shown, given)
+
+  match (given, sorted, whole, shown) {
+    (:record(a), :record(b), :record(c), :record(d)) => {
+      prove identical(whole.field_lists()[0], c)
+      fields_are_shown(scope, a, b, c, d)
+    }
+    (:variant(_, a), :variant(_, b), :variant(_, c), :variant(_, d)) => {
+      prove every case in a {
+        every at in 0..b.size {
+          if ordering.is_same_case(case, b[at]) { scope.shows_case(d[at], case) }
+        }
+      } by {
+        prove identical(whole.field_lists()[at], c[at].fields)
+        fields_are_shown(scope, case.fields, b[at].fields, c[at].fields, d[at].fields)
+      }
+    }
+    else => {}
+  }
+}
+
+proof fn fields_are_shown(
+  scope: Scope,
+  given: [Field],
+  sorted: [Field],
+  whole: [Field],
+  shown: [Field],
+) {
+  require is_permutation(given, sorted)
+  require instances.are_filled_in(whole, sorted, scope.parameters, scope.arguments)
+  require views.are_view_of(shown, whole, scope.view)
+  claim scope.shows_fields(shown, given)
+
+  permutation_has_same_items(given, sorted)
+  prove scope.shows_fields(shown, sorted)
+}
+
+proof fn nothing_leaks(scope: Scope, given: Body, shown: Body) {
+  require scope.view == :output, scope.shows_body(shown, given), given.is_unambiguous()
+  claim not leaks(shown, given)
+}

@@ -1,0 +1,76 @@
+// The terms in which `document` claims that its definitions follow from the declarations. They
+// speak of the list that the author gave, and not of anything that the package worked out from it.
+
+part proofs/rules
+
+import ./catalog { Catalog }
+import ./declarations { Body, Case, Declaration, Field }
+import ./definitions { Definition, TypeView }
+import ./instances
+import ./ordering
+import ./types { Type }
+import ./views { View }
+
+// Whether the definition is this view of this instance of the declaration, in any order.
+pub spec fn defines(definition: Definition, key: TypeView, declaration: Declaration) -> Bool {
+  key.type is :named(name, arguments)
+    and name == declaration.name
+    and definition.description == declaration.description
+    and Scope { parameters: declaration.parameters, arguments, view: key.view }.shows_body(
+      definition.body, declaration.body,
+    )
+}
+
+spec data Scope { parameters: List<Text>, arguments: List<Type>, view: View }
+
+spec fn Scope.shows_body(self, shown: Body, declared: Body) -> Bool {
+  match declared {
+    :record(fields) => shown is :record(kept) and @shows_fields(kept, fields)
+    :variant(tag_field, cases) => shown is :variant(member, kept)
+      and member == tag_field
+      and kept.all(each => cases.any(case => @shows_case(each, case)))
+      and cases.all(case => kept.any(each => @shows_case(each, case)))
+    :enumeration(tags) => shown is :enumeration(kept) and is_permutation(tags, kept)
+    :formatted_text(_) => identical(shown, declared)
+  }
+}
+
+spec fn Scope.shows_case(self, shown: Case, declared: Case) -> Bool {
+  shown.tag == declared.tag
+    and shown.description == declared.description
+    and @shows_fields(shown.fields, declared.fields)
+}
+
+// No field is added, and only those that the view hides are lost.
+spec fn Scope.shows_fields(self, shown: [Field], declared: [Field]) -> Bool {
+  shown.all(kept => declared.any(field => not @hides(field) and @shows_field(kept, field)))
+    and declared.all(field => @hides(field) or shown.any(kept => @shows_field(kept, field)))
+}
+
+spec fn Scope.hides(self, field: Field) -> Bool {
+  (@view, field.access) is (:input, :read_only) | (:output, :write_only)
+}
+
+spec fn Scope.shows_field(self, shown: Field, declared: Field) -> Bool {
+  is_filled_in = @view == :output and declared.presence is :defaulted(_)
+  identical(shown, Field {
+    ..declared,
+    type: declared.type.with_arguments(@parameters, @arguments),
+    presence: if is_filled_in { :required } else { declared.presence },
+  })
+}
+
+// Whether a record or a case has a field by the name of one that was declared write-only there.
+pub spec fn leaks(shown: Body, declared: Body) -> Bool {
+  match (shown, declared) {
+    (:record(kept), :record(fields)) => has_write_only_name(kept, fields)
+    (:variant(_, kept), :variant(_, cases)) => kept.any(each => {
+      cases.any(case => case.tag == each.tag and has_write_only_name(each.fields, case.fields))
+    })
+    else => false
+  }
+}
+
+spec fn has_write_only_name(shown: [Field], declared: [Field]) -> Bool {
+  declared.any(field => field.access == :write_only and shown.any(kept => kept.name == field.name))
+}
