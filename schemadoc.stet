@@ -9,9 +9,10 @@ import ./src/declarations
 import ./src/defaults
 import ./src/definitions { Definitions, TypeView }
 import ./src/instances
+import ./src/names { name_of }
 import ./src/ordering
 import ./src/refusals
-import ./src/rules { defines, leaks }
+import ./src/rules { defines, leaks, views_differ }
 import ./src/types
 import ./src/views
 import ./src/writing
@@ -64,6 +65,13 @@ pub fn document(declared: [Declaration], roots: [Root]) -> Document fails Refusa
     }
   }
 
+  // Unless a type's views differ, they have one name, which doesn't mention a view.
+  claim if succeeds {
+    every key, definition in result.definitions.entries {
+      definition.name.bytes == name_of(key.type, none) or views_differ(declared, key.type)
+    }
+  }
+
   catalog = Catalog.new(declared)
   published = publish(catalog, ordering.roots_in_order(roots))
   proof rules.definitions_are_as_declared(catalog, declared, published.definitions.entries)
@@ -78,11 +86,22 @@ fn publish(catalog: Catalog, roots: [Root]) -> Document fails Refusal {
     }
   }
 
+  claim if succeeds {
+    every declared: List<Declaration> {
+      if catalog.is_catalog_of(declared) {
+        every key, definition in result.definitions.entries {
+          definition.name.bytes == name_of(key.type, none) or views_differ(declared, key.type)
+        }
+      }
+    }
+  }
+
   catalog.check_roots(roots.map(root => root.type))
 
   starts = roots.filter_map(root => TypeView { type: try root.type.target(), view: root.view })
   proof instances.targets_are_concrete(catalog)
   bodies = instances.instantiate(catalog, starts.map(start => start.type))
+  proof rules.all_differences_are_declared(catalog, bodies)
   defaults.check(bodies)
   Document { definitions: Definitions.new(catalog, bodies, starts), roots: Set.of(roots) }
 }

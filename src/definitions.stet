@@ -45,6 +45,11 @@ pub fn Definitions.new(
   }
 
   claim every key, definition in result.entries { is_described(catalog, key, definition) }
+  claim every key, definition in result.entries {
+    definition.name.bytes == names.name_of(key.type, none) or any chain: List<Type> {
+      chain.has(key.type) and splitting.is_justified(chain, bodies)
+    }
+  }
 
   split = splitting.split_instances(bodies)
   var entries = Map<TypeView, Definition>(), waiting = copy starts

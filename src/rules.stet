@@ -8,6 +8,7 @@ import ./declarations { Body, Case, Declaration, Field }
 import ./definitions { Definition, TypeView }
 import ./instances
 import ./ordering
+import ./splitting
 import ./types { Type }
 import ./views { View }
 
@@ -73,4 +74,29 @@ pub spec fn leaks(shown: Body, declared: Body) -> Bool {
 
 spec fn has_write_only_name(shown: [Field], declared: [Field]) -> Bool {
   declared.any(field => field.access == :write_only and shown.any(kept => kept.name == field.name))
+}
+
+// Whether a chain of fields leads from the instance to a field that differs between the views. Each
+// link rests on an earlier one, so a cycle of references isn't a difference.
+pub spec fn views_differ(declared: [Declaration], instance: Type) -> Bool {
+  any chain: List<Type> {
+    chain.has(instance) and is_chain_of_differences(declared, chain)
+  }
+}
+
+spec fn is_chain_of_differences(declared: [Declaration], chain: [Type]) -> Bool {
+  every at, link in chain {
+    declared.any(declaration => is_link(declaration, link, chain[..at]))
+  }
+}
+
+spec fn is_link(declaration: Declaration, link: Type, earlier: [Type]) -> Bool {
+  link is :named(name, arguments)
+    and name == declaration.name
+    and declaration.body.field_lists().any(fields => fields.any(field => {
+      type = field.type.with_arguments(declaration.parameters, arguments)
+      field.access != :read_write
+        or field.presence is :defaulted(_)
+        or earlier.any(other => type.holds(other))
+    }))
 }

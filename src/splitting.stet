@@ -10,13 +10,7 @@ import ./views
 // backward from those that differ, so a cycle of references can't split itself.
 pub fn split_instances(bodies: Map<Type, Body>) -> Set<Type> {
   claim covers_differences(result, bodies)
-
-  // Nothing is split needlessly: each has a chain of references that ends at a real difference.
-  claim every at, instance in result.keys() {
-    bodies.get(instance) is some(body)
-      and (not views.is_uniform(body)
-        or any earlier in 0..at { body.holds(result.keys()[earlier]) })
-  }
+  claim is_justified(result.keys(), bodies)
 
   holders = holders_of(bodies)
   different = bodies.keys().filter(instance => views.differs_itself(bodies[instance]))
@@ -70,5 +64,14 @@ pub spec fn covers_differences(split: Set<Type>, bodies: Map<Type, Body>) -> Boo
       or (views.is_uniform(body) and every target: Type {
         if body.holds(target) { not split.has(target) }
       })
+  }
+}
+
+// Whether nothing is split needlessly: each has a chain of references that ends at a real
+// difference.
+pub spec fn is_justified(split: [Type], bodies: Map<Type, Body>) -> Bool {
+  every at, instance in split {
+    bodies.get(instance) is some(body)
+      and (not views.is_uniform(body) or any earlier in 0..at { body.holds(split[earlier]) })
   }
 }

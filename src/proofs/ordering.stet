@@ -139,3 +139,10 @@ pub proof fn roots_sort_alike(catalog: Catalog, first: [TypeView], second: [Type
 
   permutation_sorted(second, first, (a, b) => name_of(a.type, a.view) < name_of(b.type, b.view))
 }
+
+pub proof fn sorting_adds_no_field(body: Body, sorted: Body) {
+  require is_same_body(body, sorted)
+  claim every kept in sorted.field_lists() {
+    body.field_lists().any(fields => is_permutation(fields, kept))
+  }
+}

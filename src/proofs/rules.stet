@@ -97,3 +97,55 @@ proof fn nothing_leaks(scope: Scope, given: Body, shown: Body) {
   require scope.view == :output, scope.shows_body(shown, given), given.is_unambiguous()
   claim not leaks(shown, given)
 }
+
+pub proof fn all_differences_are_declared(catalog: Catalog, bodies: Map<Type, Body>) {
+  require every instance, body in bodies { instances.is_as_declared(catalog, instance, body) }
+  claim every declared: List<Declaration> {
+    every chain: List<Type> {
+      if catalog.is_catalog_of(declared) and splitting.is_justified(chain, bodies) {
+        every instance in chain { views_differ(declared, instance) }
+      }
+    }
+  } by {
+    differences_are_declared(catalog, declared, bodies, chain)
+  }
+}
+
+proof fn differences_are_declared(
+  catalog: Catalog,
+  declared: [Declaration],
+  bodies: Map<Type, Body>,
+  chain: List<Type>,
+) {
+  require catalog.is_catalog_of(declared), splitting.is_justified(chain, bodies)
+  require every instance, body in bodies { instances.is_as_declared(catalog, instance, body) }
+  claim every instance in chain { views_differ(declared, instance) }
+
+  prove every at, link in chain {
+    every given in declared {
+      if link.head() == given.name { is_link(given, link, chain[..at]) }
+    }
+  } by {
+    link_is_declared(given, catalog.declarations[given.name].body, bodies[link], link, chain[..at])
+  }
+
+  prove is_chain_of_differences(declared, chain)
+}
+
+proof fn link_is_declared(
+  given: Declaration,
+  sorted: Body,
+  whole: Body,
+  link: Type,
+  earlier: [Type],
+) {
+  require ordering.is_same_body(given.body, sorted)
+  require link is :named(name, arguments)
+    and name == given.name
+    and instances.is_filled_in(whole, sorted, given.parameters, arguments)
+  require not views.is_uniform(whole) or earlier.any(other => whole.holds(other))
+  claim is_link(given, link, earlier)
+
+  ordering.sorting_adds_no_field(given.body, sorted)
+  prove is_link(Declaration { ..given, body: sorted }, link, earlier)
+}
