@@ -4,6 +4,7 @@
 import json { Tree }
 import ./declarations { Case, Field }
 import ./definitions { Definition, Definitions, TypeView }
+import ./references { reference_to }
 import ./types { Type }
 import ./views { View }
 
@@ -117,14 +118,11 @@ fn Writer.type_schema(self, type: Type) -> Tree {
       json.from_members([("anyOf", :list([@type_schema(inner), of_json_type("null")]))])
     :named(_, _) => {
       name = @definitions.entries[TypeView { type, view: @view }].name
-      json.from_members([("$ref", :text("{@base}#/$defs/{escape(name)}"))])
+      json.from_members([("$ref", :text(reference_to(name, @base)))])
     }
     :parameter(_) => panic("instances and roots have no parameters")
   }
 }
-
-// A reference is a JSON Pointer (RFC 6901) in a URI's fragment, so both escape the name in turn.
-fn escape(name: Str) -> Text { name.replace("~", "~0").replace("/", "~1").percent_encode() }
 
 fn of_json_type(name: Str) -> Tree { json.from_members([("type", :text(name))]) }
 

@@ -1,0 +1,36 @@
+// A reference is a JSON Pointer (RFC 6901) in a URI's fragment, so both escape the name in turn.
+
+part proofs/references
+
+// `base` is the document's URI, or is empty for a reference that goes in the document itself.
+pub fn reference_to(name: Str, base: Str) -> Text {
+  claim name_in(result, base) == some(name.bytes)
+
+  token = name.replace("~", "~0").replace("/", "~1")
+  proof token_reads_back(name)
+  "{base}#/$defs/{token.percent_encode()}"
+}
+
+// The member of "$defs" that a client looks up, or none if the reference is malformed or leads
+// somewhere else.
+pub spec fn name_in(reference: [u8], base: [u8]) -> List<u8>? {
+  opaque
+  start = base + "#/$defs/".bytes
+  if not start.is_prefix_of(reference) { return none }
+  rest = reference[start.size..]
+  if rest.any(c => c is not 'a'..='z' | 'A'..='Z' | '0'..='9' | '-' | '.' | '_' | '~' | '%') {
+    return none
+  }
+
+  unescaped(try rest.percent_decoded(false))
+}
+
+spec fn unescaped(token: [u8]) -> List<u8>? {
+  match token {
+    [] => some([])
+    ['~', '0', ..] => ['~'] + (try unescaped(token[2..]))
+    ['~', '1', ..] => ['/'] + (try unescaped(token[2..]))
+    ['~' | '/', ..] => none
+    [first, ..] => [first] + (try unescaped(token[1..]))
+  }
+}
