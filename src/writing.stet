@@ -5,6 +5,7 @@ import json { Tree }
 import ./declarations { Case, Field }
 import ./definitions { Definition, Definitions, TypeView }
 import ./references { reference_to }
+import ./schemas { Reading, is_bare }
 import ./types { Type }
 import ./views { View }
 
@@ -12,12 +13,12 @@ const dialect = "https://json-schema.org/draft/2020-12/schema"
 
 // The document accepts what any of its roots does. With only definitions, it would accept anything.
 pub fn document(definitions: Definitions, roots: [TypeView]) -> Tree {
-  var schemas = roots.map(root => root_schema(definitions, root, ""))
-  schemas.sort_by(schema => schema.json())
-  schemas.dedup()
+  var choices = roots.map(root => root_schema(definitions, root, ""))
+  choices.sort_by(schema => schema.json())
+  choices.dedup()
 
   var tree = json.from_members([("$schema", :text(dialect))])
-  put_choices(edit tree, "anyOf", schemas)
+  put_choices(edit tree, "anyOf", choices)
   put(edit tree, "$defs", definitions_by_name(definitions))
   tree
 }
@@ -46,6 +47,10 @@ fn definitions_by_name(definitions: Definitions) -> Tree {
 }
 
 type Writer { definitions: read Definitions, view: View, base: Str = "" }
+
+spec fn Writer.reading(self) -> Reading {
+  Reading { entries: @definitions.entries, view: @view, base: @base.bytes }
+}
 
 fn Writer.definition_schema(self, definition: Definition) -> Tree {
   var schema = json.from_members([])
@@ -85,6 +90,9 @@ fn Writer.properties(self, fields: [Field]) -> List<Property> {
 }
 
 fn Writer.property(self, field: Field) -> Property {
+  claim result.name == field.name, result.is_required == (field.presence is :required)
+  claim @reading().says_field(result.schema, field)
+
   var schema = @type_schema(field.type)
   describe(edit schema, field.description)
   match field.access {
@@ -103,6 +111,8 @@ fn Writer.property(self, field: Field) -> Property {
 }
 
 fn Writer.type_schema(self, type: Type) -> Tree {
+  claim @reading().says_type(result, type), is_bare(result)
+
   match type {
     :boolean => of_json_type("boolean")
     :integer => of_json_type("integer")
@@ -154,5 +164,10 @@ fn describe(edit schema: Tree, description: Text?) {
 }
 
 fn put(edit object: Tree, name: Str, take value: Tree) {
+  claim object is :object(_), identical(object.member_named(name), some(value))
+  claim every other: Text {
+    other == name or identical(object.member_named(other), (old object).member_named(other))
+  }
+
   if not object.put(name, value) { panic("each schema is written as an object") }
 }

@@ -1,0 +1,94 @@
+// What the JSON has to say of each type and definition, keyword by keyword. Only claims use this.
+
+import json { Tree }
+import ./declarations { Field }
+import ./definitions { Definition, TypeView }
+import ./references { name_in }
+import ./types { Type }
+import ./views { View }
+
+pub spec data Reading { entries: Map<TypeView, Definition>, view: View, base: List<u8> = [] }
+
+// The schema may have annotations too, such as a description, but those inside it may not.
+pub spec fn Reading.says_type(self, schema: Tree, type: Type) -> Bool {
+  match type {
+    :boolean => is_leaf(schema, "boolean")
+    :integer => is_leaf(schema, "integer")
+    :number => is_leaf(schema, "number")
+    :text => is_leaf(schema, "string")
+    :anything => has_only(schema, [])
+    :list(item) => has_only(schema, ["type", "items"])
+      and has_text(schema, "type", "array")
+      and schema.member_named("items") is some(inner)
+      and is_bare(inner)
+      and @says_type(inner, item)
+    :map(value) => has_only(schema, ["type", "additionalProperties"])
+      and has_text(schema, "type", "object")
+      and schema.member_named("additionalProperties") is some(inner)
+      and is_bare(inner)
+      and @says_type(inner, value)
+    :nullable(present) => has_only(schema, ["anyOf"])
+      and schema.member_named("anyOf") is some(:list([inner, absent]))
+      and is_bare(inner)
+      and @says_type(inner, present)
+      and is_bare(absent)
+      and is_leaf(absent, "null")
+    :named(_, _) => has_only(schema, ["$ref"])
+      and schema.member_named("$ref") is some(:text(reference))
+      and @entries.get(TypeView { type, view: @view }) is some(definition)
+      and name_in(reference, @base) == some(definition.name.bytes)
+    :parameter(_) => false
+  }
+}
+
+// A default's value is left out, since the prover can't see what sorting its members does.
+pub spec fn Reading.says_field(self, schema: Tree, field: Field) -> Bool {
+  @says_type(schema, field.type)
+    and has_description(schema, field.description)
+    and has_flag(schema, "readOnly", field.access == :read_only)
+    and has_flag(schema, "writeOnly", field.access == :write_only)
+    and (schema.member_named("default") is not none) == (field.presence is :defaulted(_))
+}
+
+spec fn is_leaf(schema: Tree, json_type: Str) -> Bool {
+  has_only(schema, ["type"]) and has_text(schema, "type", json_type)
+}
+
+// Whether the schema is an object with no members but these keywords, and annotations.
+pub spec fn has_only(schema: Tree, keywords: [Text]) -> Bool {
+  schema is :object(_) and every name: Text {
+    schema.member_named(name) is none or keywords.has(name) or is_annotation(name)
+  }
+}
+
+pub spec fn is_annotation(name: Str) -> Bool {
+  name is "description" | "readOnly" | "writeOnly" | "default"
+}
+
+pub spec fn is_bare(schema: Tree) -> Bool { is_only_described(schema, none) }
+
+pub spec fn is_only_described(schema: Tree, description: Text?) -> Bool {
+  has_description(schema, description)
+    and schema.member_named("readOnly") is none
+    and schema.member_named("writeOnly") is none
+    and schema.member_named("default") is none
+}
+
+spec fn has_description(schema: Tree, description: Text?) -> Bool {
+  match description {
+    some(text) => has_text(schema, "description", text)
+    none => schema.member_named("description") is none
+  }
+}
+
+spec fn has_flag(schema: Tree, name: Str, is_set: Bool) -> Bool {
+  if is_set {
+    schema.member_named(name) is some(:bool(true))
+  } else {
+    schema.member_named(name) is none
+  }
+}
+
+pub spec fn has_text(schema: Tree, name: Str, text: Str) -> Bool {
+  schema.member_named(name) is some(:text(found)) and found == text
+}
