@@ -1,13 +1,58 @@
 // What the JSON has to say of each type and definition, keyword by keyword. Only claims use this.
 
 import json { Tree }
-import ./declarations { Field }
+import ./declarations { Case, Field }
 import ./definitions { Definition, TypeView }
 import ./references { name_in }
 import ./types { Type }
 import ./views { View }
 
 pub spec data Reading { entries: Map<TypeView, Definition>, view: View, base: List<u8> = [] }
+
+pub spec fn Reading.says_definition(self, schema: Tree, definition: Definition) -> Bool {
+  is_only_described(schema, definition.description) and match definition.body {
+    :record(fields) => @says_object(schema, fields, none)
+    :variant(tag_field, cases) => has_only(schema, ["oneOf", "not"])
+      and choices_in(schema, "oneOf") is some(choices)
+      and choices.size == cases.size
+      and every at, case in cases { @says_case(choices[at], tag_field, case) }
+    :enumeration(tags) => has_only(schema, ["type", "enum", "not"])
+      and has_text(schema, "type", "string")
+      and choices_in(schema, "enum") is some(choices)
+      and choices.size == tags.size
+      and every at, tag in tags { choices[at] is :text(found) and found == tag }
+    :formatted_text(format) => has_only(schema, ["type", "format"])
+      and has_text(schema, "type", "string")
+      and has_text(schema, "format", format)
+  }
+}
+
+pub spec fn Reading.says_case(self, schema: Tree, tag_field: Text, case: Case) -> Bool {
+  is_only_described(schema, case.description)
+    and @says_object(schema, case.fields, some(tag_field))
+    and property_in(schema, tag_field) is some(tag)
+    and has_only(tag, ["const"])
+    and is_bare(tag)
+    and has_text(tag, "const", case.tag)
+}
+
+// Whether the schema is of a closed object with just these fields, and a tag if it's a case's.
+pub spec fn Reading.says_object(self, schema: Tree, fields: [Field], tag_field: Text?) -> Bool {
+  is_closed_object(schema)
+    and fields.all(
+      field => property_in(schema, field.name) is some(found) and @says_field(found, field)
+    )
+    and (every name: Text {
+      property_in(schema, name) is none
+        or tag_field == name
+        or fields.any(field => field.name == name)
+    })
+    and every name: Text {
+      requires(schema, name)
+        == (tag_field == name
+          or fields.any(field => field.name == name and field.presence is :required))
+    }
+}
 
 // The schema may have annotations too, such as a description, but those inside it may not.
 pub spec fn Reading.says_type(self, schema: Tree, type: Type) -> Bool {
@@ -48,6 +93,30 @@ pub spec fn Reading.says_field(self, schema: Tree, field: Field) -> Bool {
     and has_flag(schema, "readOnly", field.access == :read_only)
     and has_flag(schema, "writeOnly", field.access == :write_only)
     and (schema.member_named("default") is not none) == (field.presence is :defaulted(_))
+}
+
+pub spec fn is_closed_object(schema: Tree) -> Bool {
+  has_only(schema, ["type", "properties", "required", "additionalProperties"])
+    and has_text(schema, "type", "object")
+    and schema.member_named("properties") is some(:object(_))
+    and schema.member_named("additionalProperties") is some(:bool(false))
+}
+
+pub spec fn property_in(schema: Tree, name: Str) -> Tree? {
+  (try schema.member_named("properties")).member_named(name)
+}
+
+pub spec fn requires(schema: Tree, name: Text) -> Bool {
+  schema.member_named("required") is some(:list(names)) and names.has(:text(name))
+}
+
+// A schema with no choices has to accept nothing, which is written "not": {}.
+pub spec fn choices_in(schema: Tree, keyword: Str) -> List<Tree>? {
+  match (schema.member_named(keyword), schema.member_named("not")) {
+    (some(:list(choices)), none) if choices.size > 0 => some(choices)
+    (none, some(anything)) if has_only(anything, []) => some([])
+    else => none
+  }
 }
 
 spec fn is_leaf(schema: Tree, json_type: Str) -> Bool {

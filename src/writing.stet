@@ -5,7 +5,7 @@ import json { Tree }
 import ./declarations { Case, Field }
 import ./definitions { Definition, Definitions, TypeView }
 import ./references { reference_to }
-import ./schemas { Reading, is_bare }
+import ./schemas { Reading, choices_in, has_only, is_bare, property_in, requires }
 import ./types { Type }
 import ./views { View }
 
@@ -53,6 +53,8 @@ spec fn Writer.reading(self) -> Reading {
 }
 
 fn Writer.definition_schema(self, definition: Definition) -> Tree {
+  claim if definition.body.is_unambiguous() { @reading().says_definition(result, definition) }
+
   var schema = json.from_members([])
   describe(edit schema, definition.description)
   match definition.body {
@@ -75,6 +77,11 @@ fn Writer.definition_schema(self, definition: Definition) -> Tree {
 data Property { name: Text, schema: Tree, is_required: Bool }
 
 fn Writer.case_schema(self, tag_field: Str, case: Case) -> Tree {
+  claim if case.fields.all_distinct(field => field.name)
+      and case.fields.all(field => field.name != tag_field) {
+    @reading().says_case(result, tag_field, case)
+  }
+
   tag_schema = json.from_members([("const", :text(case.tag))])
   var properties = @properties(case.fields)
   properties.insert(0, Property { name: tag_field, schema: tag_schema, is_required: true })
@@ -86,12 +93,20 @@ fn Writer.case_schema(self, tag_field: Str, case: Case) -> Tree {
 }
 
 fn Writer.properties(self, fields: [Field]) -> List<Property> {
+  claim result.size == fields.size
+  claim every at, field in fields { @is_property_for(result[at], field) }
+
   fields.map(field => @property(field))
 }
 
+spec fn Writer.is_property_for(self, property: Property, field: Field) -> Bool {
+  property.name == field.name
+    and property.is_required == (field.presence is :required)
+    and @reading().says_field(property.schema, field)
+}
+
 fn Writer.property(self, field: Field) -> Property {
-  claim result.name == field.name, result.is_required == (field.presence is :required)
-  claim @reading().says_field(result.schema, field)
+  claim @is_property_for(result, field)
 
   var schema = @type_schema(field.type)
   describe(edit schema, field.description)
@@ -138,8 +153,38 @@ fn of_json_type(name: Str) -> Tree { json.from_members([("type", :text(name))]) 
 
 // Objects are closed. An open one would accept the very fields that its view leaves out.
 fn put_object(edit schema: Tree, take properties: List<Property>) {
+  proved require has_only(schema, [])
+  claim schemas.is_closed_object(schema)
+  claim changes_only(old schema, schema, ["type", "properties", "required", "additionalProperties"])
+  claim if properties.all_distinct(each => each.name) {
+    properties.all(each => identical(property_in(schema, each.name), some(each.schema)))
+  }
+
+  claim every name: Text {
+    (property_in(schema, name) is not none) == properties.any(each => each.name == name)
+  }
+
+  claim every name: Text {
+    requires(schema, name) == properties.any(each => each.name == name and each.is_required)
+  }
+
   var by_name = json.from_members([]), required = List<Tree>()
-  for property in take properties {
+  for at, property in take properties {
+    spec done = (old properties)[..at]
+
+    invariant by_name is :object(_)
+    invariant if (old properties).all_distinct(each => each.name) {
+      done.all(each => identical(by_name.member_named(each.name), some(each.schema)))
+    }
+
+    invariant every name: Text {
+      (by_name.member_named(name) is not none) == done.any(each => each.name == name)
+    }
+
+    invariant every name: Text {
+      required.has(:text(name)) == done.any(each => each.name == name and each.is_required)
+    }
+
     if property.is_required { required.push(:text(property.name)) }
     put(edit by_name, property.name, property.schema)
   }
@@ -152,6 +197,11 @@ fn put_object(edit schema: Tree, take properties: List<Property>) {
 
 // JSON Schema doesn't allow an empty list of choices, so that's written as "nothing is accepted".
 fn put_choices(edit schema: Tree, keyword: Str, take choices: List<Tree>) {
+  proved require keyword != "not"
+  proved require schema.member_named(keyword) is none, schema.member_named("not") is none
+  claim identical(choices_in(schema, keyword), some(choices))
+  claim changes_only(old schema, schema, [keyword, "not"])
+
   if choices.is_empty() {
     put(edit schema, "not", json.from_members([]))
   } else {
@@ -170,4 +220,10 @@ fn put(edit object: Tree, name: Str, take value: Tree) {
   }
 
   if not object.put(name, value) { panic("each schema is written as an object") }
+}
+
+spec fn changes_only(before: Tree, after: Tree, names: [Text]) -> Bool {
+  after is :object(_) and every name: Text {
+    names.has(name) or identical(after.member_named(name), before.member_named(name))
+  }
 }
