@@ -13,6 +13,7 @@ import ./src/names { name_of }
 import ./src/ordering
 import ./src/refusals
 import ./src/rules { defines, leaks, views_differ }
+import ./src/schemas
 import ./src/types
 import ./src/views
 import ./src/writing
@@ -35,6 +36,9 @@ pub type Document { definitions: Definitions, roots: Set<Root> }
 // checked even if no root leads to it, apart from its defaults.
 pub fn document(declared: [Declaration], roots: [Root]) -> Document fails Refusal {
   claim if any each in declared { tags_collide(each.body) } { fails }
+  claim if succeeds {
+    every root: Root { result.roots.has(root) == roots.has(root) }
+  }
 
   // The roots' own references resolve. Definitions claims the same of all the others.
   claim if succeeds {
@@ -81,6 +85,10 @@ pub fn document(declared: [Declaration], roots: [Root]) -> Document fails Refusa
 fn publish(catalog: Catalog, roots: [Root]) -> Document fails Refusal {
   claim if succeeds { roots.all(root => catalog.is_concrete(root.type)) }
   claim if succeeds {
+    every root: Root { result.roots.has(root) == roots.has(root) }
+  }
+
+  claim if succeeds {
     every key, definition in result.definitions.entries {
       definitions.comes_from(catalog, key, definition)
     }
@@ -110,11 +118,18 @@ fn publish(catalog: Catalog, roots: [Root]) -> Document fails Refusal {
 pub fn Document.json(self) -> Text { json.pretty(@tree().json()) }
 
 // The document as a value that you can add to, such as with an "$id" or a "title".
-pub fn Document.tree(self) -> json.Tree { writing.document(@definitions, @roots.keys()) }
+pub fn Document.tree(self) -> json.Tree {
+  claim schemas.says_document(result, @definitions.entries, @roots.keys())
+
+  writing.document(@definitions, @roots.keys())
+}
 
 // The schema of one root, such as {"$ref": "#/$defs/User-Input"}, or none if it isn't one of this
 // document's roots. To use it in another file, give this document's URI as `base`.
 pub fn Document.schema_of(self, root: Root, base: Str = "") -> json.Tree? {
+  claim (result is not none) == @roots.has(root)
+  claim if result is some(schema) { schemas.says_root(schema, @definitions.entries, root, base) }
+
   if @roots.has(root) { writing.root_schema(@definitions, root, base) } else { none }
 }
 

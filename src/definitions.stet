@@ -25,6 +25,9 @@ pub type Definitions { pub readonly entries: Map<TypeView, Definition> }
   // No output has a write-only field. An output only refers to outputs, so that holds at any depth.
   claim every key, definition in @entries { is_fit_for(key.view, definition.body) }
 
+  // No field or tag can overwrite another when it's written as a member.
+  claim every _, definition in @entries { definition.body.is_unambiguous() }
+
   // Entries that share a name are of the same type, with the same fields and references.
   claim every a, _ in @entries {
     every b, _ in @entries {
@@ -39,6 +42,7 @@ pub fn Definitions.new(
   starts: [TypeView],
 ) -> Definitions {
   proved require every instance, _ in bodies { catalog.is_concrete(instance) }
+  proved require every _, body in bodies { body.is_unambiguous() }
   claim every start in starts { result.entries.has(start) }
   claim every key, definition in result.entries {
     bodies.get(key.type) is some(body) and views.is_view_of(definition.body, body, key.view)
@@ -67,6 +71,7 @@ pub fn Definitions.new(
     }
 
     invariant every done, definition in entries { follows_split(done, definition, split, bodies) }
+    invariant every _, definition in entries { definition.body.is_unambiguous() }
     invariant every done, definition in entries { is_described(catalog, done, definition) }
 
     if entries.has(key) { continue }
@@ -79,22 +84,7 @@ pub fn Definitions.new(
     }
   }
 
-  prove every a, _ in entries {
-    every b, _ in entries {
-      if entries[a].name == entries[b].name {
-        identical(a.type, b.type) and (a.view == b.view or not split.has(a.type))
-      }
-    }
-  } by {
-    names.names_are_unique(
-      catalog.declarations,
-      a.type,
-      named_view(a, split),
-      b.type,
-      named_view(b, split),
-    )
-  }
-
+  proof namesakes_are_alike(catalog, bodies, split, entries)
   Definitions { entries }
 }
 
@@ -131,7 +121,7 @@ spec fn are_alike(entries: Map<TypeView, Definition>, a: TypeView, b: TypeView) 
   identical(a.type, b.type)
     and entries.get(a) is some(first)
     and entries.get(b) is some(second)
-    and identical(first.body, second.body)
+    and identical(first, second)
     and every type: Type {
       if first.body.holds(type) {
         entries.get(TypeView { type, view: a.view })?.name
@@ -148,5 +138,44 @@ spec fn is_fit_for(view: View, body: Body) -> Bool {
         :output => field.access != :write_only and field.presence is not :defaulted(_)
       }
     }
+  }
+}
+
+proof fn namesakes_are_alike(
+  catalog: Catalog,
+  bodies: Map<Type, Body>,
+  split: Set<Type>,
+  entries: Map<TypeView, Definition>,
+) {
+  require splitting.covers_differences(split, bodies)
+  require every key, definition in entries {
+    catalog.is_concrete(key.type)
+      and follows_split(key, definition, split, bodies)
+      and is_described(catalog, key, definition)
+      and every type: Type {
+        if definition.body.holds(type) { entries.has(TypeView { type, view: key.view }) }
+      }
+  }
+
+  claim every a, _ in entries {
+    every b, _ in entries {
+      if entries[a].name == entries[b].name { are_alike(entries, a, b) }
+    }
+  }
+
+  prove every a, _ in entries {
+    every b, _ in entries {
+      if entries[a].name == entries[b].name {
+        identical(a.type, b.type) and (a.view == b.view or not split.has(a.type))
+      }
+    }
+  } by {
+    names.names_are_unique(
+      catalog.declarations,
+      a.type,
+      named_view(a, split),
+      b.type,
+      named_view(b, split),
+    )
   }
 }

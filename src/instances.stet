@@ -11,12 +11,14 @@ pub fn instantiate(catalog: Catalog, starts: [Type]) -> Map<Type, Body> {
   proved require every start in starts { catalog.is_concrete(start) }
   claim every instance, _ in result { catalog.is_concrete(instance) }
   claim every instance, body in result { is_as_declared(catalog, instance, body) }
+  claim every _, body in result { body.is_unambiguous() }
 
   var bodies = Map<Type, Body>(), waiting = copy starts
   while waiting.pop() is some(instance) {
     invariant every next in waiting { catalog.is_concrete(next) }
     invariant every done, _ in bodies { catalog.is_concrete(done) }
     invariant every done, its_body in bodies { is_as_declared(catalog, done, its_body) }
+    invariant every _, its_body in bodies { its_body.is_unambiguous() }
 
     if bodies.has(instance) { continue }
     body = body_of(catalog, instance)
@@ -31,6 +33,7 @@ pub fn instantiate(catalog: Catalog, starts: [Type]) -> Map<Type, Body> {
 fn body_of(catalog: Catalog, instance: Type) -> Body {
   claim if catalog.is_concrete(instance) { result.is_well_formed(catalog.declarations, []) }
   claim is_as_declared(catalog, instance, result)
+  claim result.is_unambiguous()
 
   :named(name, arguments) = instance else panic("only a declared type has a body")
   declaration = catalog.declarations[name]

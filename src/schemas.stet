@@ -1,11 +1,48 @@
 // What the JSON has to say of each type and definition, keyword by keyword. Only claims use this.
 
+part proofs/schemas
+
 import json { Tree }
 import ./declarations { Case, Field }
-import ./definitions { Definition, TypeView }
+import ./definitions { Definition, Definitions, TypeView }
 import ./references { name_in }
 import ./types { Type }
 import ./views { View }
+
+// Whether the document defines just these entries, and accepts what any of these roots does.
+pub spec fn says_document(
+  document: Tree,
+  entries: Map<TypeView, Definition>,
+  roots: [TypeView],
+) -> Bool {
+  has_only(document, ["$schema", "anyOf", "not", "$defs"])
+    and document.member_named("$defs") is some(by_name)
+    and says_entries(by_name, entries)
+    and choices_in(document, "anyOf") is some(choices)
+    and roots.all(root => choices.any(choice => says_root(choice, entries, root, [])))
+    and choices.all(choice => roots.any(root => says_root(choice, entries, root, [])))
+}
+
+// A definition that both views share has to be right for each of them.
+pub spec fn says_entries(by_name: Tree, entries: Map<TypeView, Definition>) -> Bool {
+  by_name is :object(_)
+    and (every key, definition in entries {
+      by_name.member_named(definition.name) is some(schema)
+        and Reading { entries, view: key.view }.says_definition(schema, definition)
+    })
+    and every name: Text {
+      by_name.member_named(name) is none or any _, definition in entries { definition.name == name }
+    }
+}
+
+pub spec fn says_root(
+  schema: Tree,
+  entries: Map<TypeView, Definition>,
+  root: TypeView,
+  base: [u8],
+) -> Bool {
+  is_bare(schema) and Reading { entries, view: root.view, base }.says_type(schema, root.type)
+}
 
 pub spec data Reading { entries: Map<TypeView, Definition>, view: View, base: List<u8> = [] }
 

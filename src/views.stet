@@ -15,6 +15,7 @@ table shows(view: View, access: Access) -> Bool {
 pub fn in_view(body: Body, view: View) -> Body {
   claim is_view_of(result, body, view)
   claim if is_uniform(body) { identical(result, body) }
+  claim if body.is_unambiguous() { result.is_unambiguous() }
 
   body.map_fields(fields => fields_in_view(fields, view))
 }
@@ -22,6 +23,7 @@ pub fn in_view(body: Body, view: View) -> Body {
 pub fn fields_in_view(fields: [Field], view: View) -> List<Field> {
   claim are_view_of(result, fields, view)
   claim if every field in fields { is_same_in_both(field) } { identical(result, fields) }
+  claim if fields.all_distinct(field => field.name) { result.all_distinct(field => field.name) }
 
   fields.filter(field => shows(view, field.access)).map(field => field_in_view(field, view))
 }

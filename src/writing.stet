@@ -13,6 +13,8 @@ const dialect = "https://json-schema.org/draft/2020-12/schema"
 
 // The document accepts what any of its roots does. With only definitions, it would accept anything.
 pub fn document(definitions: Definitions, roots: [TypeView]) -> Tree {
+  claim schemas.says_document(result, definitions.entries, roots)
+
   var choices = roots.map(root => root_schema(definitions, root, ""))
   choices.sort_by(schema => schema.json())
   choices.dedup()
@@ -25,16 +27,30 @@ pub fn document(definitions: Definitions, roots: [TypeView]) -> Tree {
 
 // `base` is the document's URI, or is empty for a schema that goes in the document itself.
 pub fn root_schema(definitions: Definitions, root: TypeView, base: Str) -> Tree {
+  claim schemas.says_root(result, definitions.entries, root, base)
+
   Writer { definitions, view: root.view, base }.type_schema(root.type)
 }
 
 fn definitions_by_name(definitions: Definitions) -> Tree {
+  claim schemas.says_entries(result, definitions.entries)
+
   var keys = definitions.entries.keys()
   keys.sort_by(key => definitions.entries[key].name[..])
   keys.dedup_by(key => definitions.entries[key].name[..])
 
   var by_name = json.from_members([])
-  for key in keys {
+  spec entries = definitions.entries
+  prove every key, _ in entries {
+    keys.any(kept => entries.get(kept)?.name == entries[key].name)
+  }
+
+  for at, key in keys {
+    invariant schemas.has_only_entries(by_name, entries)
+    invariant every done in keys[..at] {
+      entries.get(done) is some(each) and by_name.member_named(each.name) is not none
+    }
+
     definition = definitions.entries[key]
     put(
       edit by_name,
@@ -43,6 +59,7 @@ fn definitions_by_name(definitions: Definitions) -> Tree {
     )
   }
 
+  proof schemas.one_view_serves_both(by_name, definitions)
   by_name
 }
 
