@@ -5,6 +5,7 @@ pub module
 
 import json
 import ./src/catalog { Catalog, tags_collide }
+import ./src/clients { has_broken_reference }
 import ./src/declarations
 import ./src/defaults
 import ./src/definitions { Definitions, TypeView }
@@ -120,6 +121,9 @@ pub fn Document.json(self) -> Text { json.pretty(@tree().json()) }
 // The document as a value that you can add to, such as with an "$id" or a "title".
 pub fn Document.tree(self) -> json.Tree {
   claim schemas.says_document(result, @definitions.entries, @roots.keys())
+  claim not has_broken_reference(result) by {
+    clients.document_resolves(result, @definitions.entries, @roots.keys())
+  }
 
   writing.document(@definitions, @roots.keys())
 }
