@@ -38,6 +38,10 @@ pub type Document { definitions: Definitions, roots: Set<Root> }
 pub fn document(declared: [Declaration], roots: [Root]) -> Document fails Refusal {
   claim if any each in declared { tags_collide(each.body) } { fails }
   claim if succeeds {
+    declared.all_distinct(each => each.name) and declared.all(each => each.body.is_unambiguous())
+  }
+
+  claim if succeeds {
     every root: Root { result.roots.has(root) == roots.has(root) }
   }
 
@@ -184,3 +188,17 @@ pub fn write_only(name: Str, take type: Type) -> Field { Field { name, type, acc
 
 // Refers to a declaration. A generic one needs an argument for each of its parameters.
 pub fn named(name: Str, take arguments: List<Type> = []) -> Type { :named(name, arguments) }
+
+// A client that walks the JSON from an output never meets a field that was declared write-only.
+pub proof fn outputs_hide_write_only(declared: [Declaration], roots: [Root], type: Type) {
+  claim if document(declared, roots) returns published
+      and published.schema_of(output(type)) returns some(schema) {
+    not clients.exposes_write_only(published.tree(), declared, schema, type)
+  } by {
+    published = document(declared, roots)
+    if published.schema_of(output(type)) is some(schema) {
+      entries = published.definitions.entries
+      clients.output_exposes_nothing(published.tree(), declared, entries, schema, type)
+    }
+  }
+}

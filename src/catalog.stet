@@ -18,9 +18,19 @@ pub fn Catalog.new(declared: [Declaration]) -> Catalog fails Refusal {
     every declaration in declared { not tags_collide(declaration.body) }
   }
 
+  claim if succeeds {
+    declared.all_distinct(each => each.name) and declared.all(each => each.body.is_unambiguous())
+  }
+
   claim if succeeds { result.is_catalog_of(declared) }
 
-  catalog = Catalog.of_sorted(ordering.in_order(declared))
+  in_order = ordering.in_order(declared)
+  catalog = Catalog.of_sorted(in_order)
+  proof permutation_distinct(
+    declared.map(each => each.name),
+    in_order.map(each => each.name),
+    name => name,
+  )
   prove catalog.is_catalog_of(declared)
   prove every given in declared { given.body.is_unambiguous() } by {
     ordering.sorting_keeps_repeats(given.body, catalog.declarations[given.name].body)

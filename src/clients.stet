@@ -1,13 +1,14 @@
 // What a client must never find when it walks the JSON. These know nothing of how the package
 // names, shares or writes definitions. Only claims use this.
 
-part proofs/resolving
+part proofs/hiding, proofs/resolving
 
 import json { Tree }
-import ./declarations { Case }
+import ./declarations { Case, Declaration, Field }
 import ./definitions { Definition, TypeView }
 import ./references { name_in }
-import ./schemas { Reading }
+import ./rules
+import ./schemas { Reading, has_text, property_in }
 import ./types { Type }
 
 // Whether a schema at any depth of the document has a "$ref" that leads nowhere.
@@ -41,5 +42,72 @@ spec fn is_subschema(inner: Tree, schema: Tree) -> Bool {
       "properties" | "$defs" => any name: Text { value.member_named(name) == some(inner) }
       else => false
     }
+  }
+}
+
+// A schema, and the type whose values it describes.
+pub spec data Place { schema: Tree, type: Type }
+
+// Whether a client who starts at this schema of this type can get to a field that was declared
+// write-only, through any lists, maps, nullables, references and cases.
+pub spec fn exposes_write_only(
+  document: Tree,
+  declared: [Declaration],
+  schema: Tree,
+  type: Type,
+) -> Bool {
+  any walk: List<Place> {
+    walk.first() == some(Place { schema, type })
+      and is_walk(document, declared, walk)
+      and walk.any(place => lists_write_only(document, declared, place))
+  }
+}
+
+spec fn lists_write_only(document: Tree, declared: [Declaration], place: Place) -> Bool {
+  declared.any(declaration => any field: Field {
+    field.access == :write_only
+      and any property: Tree { lists(document, place, declaration, field, property) }
+  })
+}
+
+spec fn is_walk(document: Tree, declared: [Declaration], walk: [Place]) -> Bool {
+  every at in 1..walk.size { is_step(document, declared, walk[at - 1], walk[at]) }
+}
+
+spec fn is_step(document: Tree, declared: [Declaration], from: Place, to: Place) -> Bool {
+  match from.type {
+    :list(inner) | :map(inner) => to.type == inner and is_subschema(to.schema, from.schema)
+    :nullable(inner) => to.type == inner
+      and from.schema.member_named("anyOf") is some(:list([first, ..]))
+      and to.schema == first
+    :named(_, arguments) => declared.any(declaration => any field: Field {
+      lists(document, from, declaration, field, to.schema)
+        and to.type == field.type.with_arguments(declaration.parameters, arguments)
+    })
+    :boolean | :integer | :number | :text | :anything | :parameter(_) => false
+  }
+}
+
+// Whether the place refers to a definition of this declaration that has this property for this
+// field.
+spec fn lists(
+  document: Tree,
+  place: Place,
+  declaration: Declaration,
+  field: Field,
+  property: Tree,
+) -> Bool {
+  definition = follow(document, place.schema) else return false
+  place.type is :named(name, _) and name == declaration.name and match declaration.body {
+    :record(fields) => fields.has(field) and property_in(definition, field.name) == some(property)
+    :variant(tag_field, cases) => definition.member_named("oneOf") is some(:list(choices))
+      and cases.any(
+        case => case.fields.has(field) and choices.any(choice => {
+          property_in(choice, tag_field) is some(tag)
+            and has_text(tag, "const", case.tag)
+            and property_in(choice, field.name) == some(property)
+        })
+      )
+    :enumeration(_) | :formatted_text(_) => false
   }
 }
