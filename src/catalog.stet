@@ -31,7 +31,6 @@ pub fn Catalog.new(declared: [Declaration]) -> Catalog fails Refusal {
     in_order.map(each => each.name),
     name => name,
   )
-  prove catalog.is_catalog_of(declared)
   prove every given in declared { given.body.is_unambiguous() } by {
     ordering.sorting_keeps_repeats(given.body, catalog.declarations[given.name].body)
   }

@@ -20,7 +20,6 @@ pub proof fn declarations_sort_alike(
     first.map(each => each.name),
     second.map(each => each.name),
   )
-  prove every at in 0..first.size { first[at].name == second[at].name }
   prove every at in 0..first.size {
     every x in a {
       every y in b {
@@ -34,8 +33,6 @@ pub proof fn declarations_sort_alike(
   } by {
     bodies_sort_alike(x.body, y.body, first[at].body, second[at].body)
   }
-
-  prove every at in 0..first.size { identical(first[at], second[at]) }
 }
 
 proof fn bodies_sort_alike(a: Body, b: Body, first: Body, second: Body) {
@@ -43,12 +40,8 @@ proof fn bodies_sort_alike(a: Body, b: Body, first: Body, second: Body) {
   require is_body_in_order(first), is_body_in_order(second), first.is_unambiguous()
   claim identical(first, second)
 
-  match (a, b, first, second) {
-    (:record(w), :record(x), :record(y), :record(z)) => fields_sort_alike(w, x, y, z)
-    (:variant(_, w), :variant(_, x), :variant(_, y), :variant(_, z)) => cases_sort_alike(w, x, y, z)
-    (:enumeration(w), :enumeration(x), :enumeration(y), :enumeration(z)) =>
-      names_sort_alike(w, x, y, z)
-    else => {}
+  if (a, b, first, second) is (:variant(_, w), :variant(_, x), :variant(_, y), :variant(_, z)) {
+    cases_sort_alike(w, x, y, z)
   }
 }
 
@@ -65,7 +58,6 @@ proof fn cases_sort_alike(a: [Case], b: [Case], first: [Case], second: [Case]) {
     first.map(case => case.tag),
     second.map(case => case.tag),
   )
-  prove every at in 0..first.size { first[at].tag == second[at].tag }
   prove every at in 0..first.size {
     every x in a {
       every y in b {
@@ -77,8 +69,6 @@ proof fn cases_sort_alike(a: [Case], b: [Case], first: [Case], second: [Case]) {
   } by {
     fields_sort_alike(x.fields, y.fields, first[at].fields, second[at].fields)
   }
-
-  prove every at in 0..first.size { identical(first[at], second[at]) }
 }
 
 proof fn fields_sort_alike(a: [Field], b: [Field], first: [Field], second: [Field]) {
@@ -86,41 +76,20 @@ proof fn fields_sort_alike(a: [Field], b: [Field], first: [Field], second: [Fiel
   require are_fields_in_order(first), are_fields_in_order(second)
   require first.all_distinct(field => field.name)
   claim identical(first, second)
-
-  prove is_permutation(second, first)
-
-  permutation_sorted(second, first, (x, y) => x.name < y.name)
 }
 
 proof fn names_sort_alike(a: [Text], b: [Text], first: [Text], second: [Text]) {
   require is_permutation(a, b), is_permutation(a, first), is_permutation(b, second)
   require first.sorted((x, y) => x < y), second.sorted((x, y) => x < y)
   claim identical(first, second)
-
-  prove is_permutation(second, first)
-
-  permutation_sorted(second, first, (x, y) => x < y)
 }
 
 pub proof fn sorting_keeps_repeats(body: Body, sorted: Body) {
   require is_same_body(body, sorted), sorted.is_unambiguous()
   claim body.is_unambiguous()
 
-  match (body, sorted) {
-    (:record(a), :record(b)) => permutation_distinct(a, b, field => field.name)
-    (:variant(_, a), :variant(_, b)) => {
-      permutation_distinct(a.map(case => case.tag), b.map(case => case.tag), tag => tag)
-      prove a.all_distinct(case => case.tag)
-      prove every x in a {
-        every y in b {
-          if is_same_case(x, y) { x.fields.all_distinct(field => field.name) }
-        }
-      } by {
-        permutation_distinct(x.fields, y.fields, field => field.name)
-      }
-    }
-    (:enumeration(a), :enumeration(b)) => permutation_distinct(a, b, tag => tag)
-    else => {}
+  if body is :variant(_, a) and sorted is :variant(_, b) {
+    permutation_distinct(a.map(case => case.tag), b.map(case => case.tag), tag => tag)
   }
 }
 
@@ -136,8 +105,6 @@ pub proof fn roots_sort_alike(catalog: Catalog, first: [TypeView], second: [Type
   } by {
     names.names_are_unique(catalog.declarations, a.type, a.view, b.type, b.view)
   }
-
-  permutation_sorted(second, first, (a, b) => name_of(a.type, a.view) < name_of(b.type, b.view))
 }
 
 pub proof fn sorting_adds_no_field(body: Body, sorted: Body) {

@@ -1,3 +1,5 @@
+// Escaping works a byte at a time, so a token reads back by induction on the name.
+
 part of references
 
 proof fn token_reads_back(name: [u8]) {
@@ -6,6 +8,8 @@ proof fn token_reads_back(name: [u8]) {
   if name.size > 0 {
     token_reads_back(name[1..])
     once = name.replace("~", "~0")
+
+    // The first pass makes one or two bytes of the name's first byte, and the second reads each.
     replaces_first(name, '~', "~0")
     replaces_first(once, '/', "~1")
     if name[0] == '~' { replaces_first(once[1..], '/', "~1") }

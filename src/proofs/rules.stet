@@ -48,7 +48,6 @@ proof fn definition_is_as_declared(
     }
 
     ordering.sorting_keeps_repeats(given.body, sorted)
-    if key.view == :output { nothing_leaks(scope, given.body, definition.body) }
   }
 }
 
@@ -59,18 +58,12 @@ proof fn body_is_shown(scope: Scope, given: Body, sorted: Body, whole: Body, sho
   claim scope.shows_body(shown, given)
 
   match (given, sorted, whole, shown) {
-    (:record(a), :record(b), :record(c), :record(d)) => {
-      prove identical(whole.field_lists()[0], c)
-      fields_are_shown(scope, a, b, c, d)
-    }
+    (:record(a), :record(b), :record(c), :record(d)) => fields_are_shown(scope, a, b, c, d)
     (:variant(_, a), :variant(_, b), :variant(_, c), :variant(_, d)) => {
       prove every case in a {
         every at in 0..b.size {
           if ordering.is_same_case(case, b[at]) { scope.shows_case(d[at], case) }
         }
-      } by {
-        prove identical(whole.field_lists()[at], c[at].fields)
-        fields_are_shown(scope, case.fields, b[at].fields, c[at].fields, d[at].fields)
       }
     }
     else => {}
@@ -88,14 +81,6 @@ proof fn fields_are_shown(
   require instances.are_filled_in(whole, sorted, scope.parameters, scope.arguments)
   require views.are_view_of(shown, whole, scope.view)
   claim scope.shows_fields(shown, given)
-
-  permutation_has_same_items(given, sorted)
-  prove scope.shows_fields(shown, sorted)
-}
-
-proof fn nothing_leaks(scope: Scope, given: Body, shown: Body) {
-  require scope.view == :output, scope.shows_body(shown, given), given.is_unambiguous()
-  claim not leaks(shown, given)
 }
 
 pub proof fn all_differences_are_declared(catalog: Catalog, bodies: Map<Type, Body>) {

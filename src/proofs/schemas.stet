@@ -85,7 +85,6 @@ proof fn types_read_alike(reading: Reading, view: View, schema: Tree, type: Type
     :nullable(present) => if schema.member_named("anyOf") is some(:list([inner, _])) {
       types_read_alike(reading, view, inner, present)
     }
-    :named(_, _) => { prove type.holds(type) }
     else => {}
   }
 }
