@@ -53,6 +53,16 @@ test "declaration order doesn't change the document" (seed: u32, order: u32) {
   expect worlds.shuffled(world, order).publish()?.json() == world.publish()?.json()
 }
 
+test "the text reads back as the tree, whose roots and definitions are sorted" (seed: u32) {
+  published = worlds.world(seed).publish() else return
+  tree = published.tree()
+  expect json.parse(published.json()).tree() == tree
+  expect tree.get("$defs") is some(:object(members)) and members.names.is_sorted()
+
+  choices = tree.at("anyOf").items().map(choice => choice.json())
+  expect choices == Set.of(choices).keys().sorted()
+}
+
 test "most worlds are accepted, and have plenty of both shared and split definitions" {
   var accepted = 0, shared = 0, split = 0
   for seed in 0..200 {
