@@ -32,4 +32,5 @@
 - A read-only field's default is neither published nor checked.
 - A generic type that passes itself a larger argument is refused even if it does so inside an
   argument that no field uses.
-- If there are several mistakes, one is reported, and declaration order doesn't change which.
+- If there are several mistakes, one is reported, and the order of the declarations and of the roots
+  doesn't change which.

@@ -77,17 +77,38 @@ There are no limits on size, and generics can describe a document that's exponen
 they are. So don't pass it declarations from people you don't trust.
 
 ## What's proved
-These are proved of the definitions that the package works out, before they're written as JSON, for
-every call that returns.
-- Every reference leads to a definition.
-- Views that share a name are of the same type, with the same fields and the same references.
-- No output has a write-only field or a default value, and no input has a read-only field, at any
-  depth. Each view keeps all the other fields that were declared.
-- A type is split only if its own fields differ between the views, or it leads to one whose do.
-- A variant whose tags collide is refused.
+These hold for every call that returns. They go from your list of declarations to the `json.Tree`
+that `.tree()` or `.schema_of()` gives.
+- **Every reference resolves.** Each `$ref`, at any depth, names a member of `$defs` once its escapes
+  are undone. `base` is put in front of it unchecked.
+- **Different shapes never share a name.** Two views with one name are of the same type, with the
+  same fields and references, and the one schema that's written is right for both.
+- **An output has no write-only field.** No walk from an output's schema, through references, cases,
+  lists, maps and nullables, meets a field that you declared write-only.
+- **Each definition is what you declared.** It has every field that its view doesn't hide, and no
+  others, with each parameter replaced by its argument. Fields are required as in the table above,
+  and only an input has defaults. Tags, the tag member, formats and descriptions are kept, and
+  records and cases are closed.
+- **The document's choices are your roots,** each in its own view.
+- **Nothing is split needlessly.** A name has `-Input` or `-Output` added only if a chain of declared
+  fields leads from its type to one that's read-only, write-only or defaulted.
+- **Colliding tags are refused,** and so is a declaration or a field that's declared twice.
+- **Order doesn't matter.** Reordering declarations, fields, cases, tags or roots gives an identical
+  document. If one order is accepted, no other is refused.
 
-These are only tested: that the JSON says what the definitions do, that declaration order doesn't
-change it, that each argument replaces the right parameter, that only split types have a view in
-their names, the other refusals, and that sound declarations get a document at all. The tests read
-generated documents back as a client would, go up to 20,000 types, and give the demo's document to
-Python's `jsonschema` where it's installed.
+The claims are in schemadoc.stet and proved.stet, and on `Definitions` in src/definitions.stet.
+
+## What's only tested
+- That sound declarations get a document at all, with no refusal, panic or endless loop.
+- That `.json()` spells the tree, which is the `json` library's job, and the value of `$schema`.
+- A default's value: that it fits its field, and that it's published as given, with its members sorted.
+- That a generic type is refused exactly when it would expand forever.
+- The other refusals, and that order doesn't change which of several mistakes is reported.
+- That `record`, `write_only`, `.optional()` and the like build what they say.
+- That the document has no unused definition, lists things in sorted order, and gives a split type
+  the suffix of the right view, whatever the roots are.
+
+The tests generate declarations with every kind of type, default and description, and read each
+document back keyword by keyword. They compare the verdicts on endless expansion with a slow model,
+and those on defaults with a small validator. They also go up to 20,000 types, and give the demo's
+document to Python's `jsonschema` where it's installed.

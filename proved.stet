@@ -1,4 +1,4 @@
-// The rules that take more than one call to state.
+// The rules that compare two calls of `document`.
 
 import ./schemadoc { Declaration, Root, document }
 import ./src/catalog { Catalog }

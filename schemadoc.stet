@@ -87,6 +87,7 @@ pub fn document(declared: [Declaration], roots: [Root]) -> Document fails Refusa
   published
 }
 
+// Both arguments are sorted. That order is ignored is proved without looking inside this function.
 fn publish(catalog: Catalog, roots: [Root]) -> Document fails Refusal {
   claim if succeeds { roots.all(root => catalog.is_concrete(root.type)) }
   claim if succeeds {
