@@ -124,6 +124,13 @@ test "a reference escapes its name, and can be used from another file" {
   expect published.schema_of(output(named(name))) is none
 }
 
+test "a reference from another file resolves even if the document's URI has a fragment" {
+  root = input(named("User"))
+  base = each("https://shop.example/types.json#", "https://shop.example/types.json#/$defs")
+  expect document([record("User", [])], [root]).schema_of(root, base)?.json()
+    == `{"$ref":"https://shop.example/types.json#/$defs/User"}`
+}
+
 test "a root is checked as a field's type is" {
   box = record("Box", []).generic(["T"])
   expect document([box], [input(:list(named("Bag")))]) fails Refusal {
