@@ -12,12 +12,13 @@ pub fn reference_to(name: Str, base: Str) -> Text {
 }
 
 // The member of "$defs" that a client looks up, or none if the reference is malformed or leads
-// somewhere else.
+// somewhere else. A client splits a URI at its first "#", and what's before that names a document.
 pub spec fn name_in(reference: [u8], base: [u8]) -> List<u8>? {
   opaque
-  start = base + "#/$defs/".bytes
-  if not start.is_prefix_of(reference) { return none }
-  rest = reference[start.size..]
+  (address, some(fragment)) = reference.cut('#') else return none
+  start = "/$defs/".bytes
+  if address != base.cut('#').0 or not start.is_prefix_of(fragment) { return none }
+  rest = fragment[start.size..]
   if rest.any(c => c is not 'a'..='z' | 'A'..='Z' | '0'..='9' | '-' | '.' | '_' | '~' | '%') {
     return none
   }
