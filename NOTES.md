@@ -24,6 +24,7 @@
 - A read-only field and a write-only one can't share a name.
 - A variant or an enumeration with no cases is allowed, and accepts nothing. So is a document with
   no roots.
+- A fragment in the `base` given to `schema_of` is dropped, so `types.json#` means `types.json`.
 - Of `optional` and `defaulted`, the last one called on a field wins.
 - Every declaration is checked, but defaults are checked only in the types that the roots lead to,
   through the fields of either view.

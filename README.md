@@ -56,7 +56,7 @@ and `all_roots(declared)` gives both for each declaration that isn't generic.
 |-|-|
 | `.json()` | The document, as indented text |
 | `.tree()` | The same as a `json.Tree`, to which you can add an `$id` or a `title` |
-| `.schema_of(root, base)` | One root's schema, such as `{"$ref": "types.json#/$defs/User-Input"}`. `base` is optional |
+| `.schema_of(root, base)` | One root's schema, such as `{"$ref": "types.json#/$defs/User-Input"}`. `base` is the document's URI, and is optional |
 
 The document as a whole accepts what *any* root accepts. So check a request or a response against
 the schema of its own root.
@@ -80,7 +80,7 @@ they are. So don't pass it declarations from people you don't trust.
 These hold for every call that returns. They go from your list of declarations to the `json.Tree`
 that `.tree()` or `.schema_of()` gives.
 - **Every reference resolves.** Each `$ref`, at any depth, names a member of `$defs` once its escapes
-  are undone. `base` is put in front of it unchecked.
+  are undone. With a `base`, it leads into the document at that URI, which you have to get right.
 - **Different shapes never share a name.** Two views with one name are of the same type, with the
   same fields and references, and the one schema that's written is right for both.
 - **An output has no write-only field.** No walk from an output's schema, through references, cases,

@@ -2,13 +2,15 @@
 
 part proofs/references
 
-// `base` is the document's URI, or is empty for a reference that goes in the document itself.
+// `base` is the document's URI, or is empty for a reference that goes in the document itself. A URI
+// has only one fragment, so the pointer replaces any that `base` has.
 pub fn reference_to(name: Str, base: Str) -> Text {
   claim name_in(result, base) == some(name.bytes)
 
   token = name.replace("~", "~0").replace("/", "~1")
   proof token_reads_back(name)
-  "{base}#/$defs/{token.percent_encode()}"
+  (address, _) = base.cut('#')
+  "{address}#/$defs/{token.percent_encode()}"
 }
 
 // The member of "$defs" that a client looks up, or none if the reference is malformed or leads
