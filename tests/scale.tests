@@ -1,5 +1,6 @@
 // Sizes that no generated world reaches.
 
+import json
 import schemadoc { all_roots, case, document, field, named, output, record, variant, write_only }
 
 const size = 20_000
@@ -35,4 +36,11 @@ test "generics may be nested deeply" {
   for _ in 0..300 { type = named("Box", [:list(type)]) }
   written = document(declared, [output(type)]).json()
   expect written.contains("user") and not written.contains("secret")
+}
+
+test "many records may default to one large record of settings" {
+  options = List.filled_by(size, at => field("option{at}", :boolean).defaulted(:bool(false)))
+  settings = field("settings", named("Settings")).defaulted(json.from_members([]))
+  declared = List.filled_by(size, at => record("R{at}", [settings])) + [record("Settings", options)]
+  expect document(declared, all_roots(declared)) succeeds
 }
