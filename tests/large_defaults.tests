@@ -1,0 +1,53 @@
+// Large types with many or large defaults. test/work.py checks that the work keeps in step with
+// their size.
+
+import json { Tree }
+import schemadoc { Declaration, Field, case, enumeration, field, named, record, variant }
+
+// What there's a lot of in the type that the defaults are values of.
+type Bulk = required_fields | optional_fields | inner_default | cases | case_fields | tags
+
+type Spread = one_list | many_fields
+
+// A declaration named Large, and some values of it. Both grow in proportion to `size`.
+fn large(bulk: Bulk, size: Size) -> (Declaration, List<Tree>) {
+  names = List.filled_by(size, at => "name{at}")
+  texts = names.map(name => Tree.text(name))
+  fields = names.map(name => field(name, :text))
+  optional = fields.map(each => each.optional())
+  match bulk {
+    :required_fields =>
+      (record("Large", fields), [json.from_members(names.map(name => (name[..], Tree.text(""))))])
+    :optional_fields =>
+      (record("Large", optional), names.map(name => json.from_members([(name, :text(""))])))
+    :inner_default => (
+      record("Large", [field("names", :list(:text)).defaulted(:list(texts))]),
+      names.map(_ => json.from_members([])),
+    )
+    :cases => (
+      variant("Large", "kind", names.map(name => case(name))),
+      texts.map(tag => json.from_members([("kind", tag)])),
+    )
+    :case_fields => (
+      variant("Large", "kind", [case("wide", optional)]),
+      names.map(name => json.from_members([("kind", :text("wide")), (name, :text(""))])),
+    )
+    :tags => (enumeration("Large", names), texts)
+  }
+}
+
+fn is_published(bulk: Bulk, spread: Spread, size: Size) -> Bool {
+  (declaration, values) = large(bulk, size)
+  fields: List<Field> = match spread {
+    :one_list => [field("all", :list(named("Large"))).defaulted(:list(values))]
+    :many_fields =>
+      List.filled_by(values.size, at => field("field{at}", named("Large")).defaulted(values[at]))
+  }
+
+  declared = [declaration, record("Holder", fields)]
+  schemadoc.document(declared, schemadoc.all_roots(declared)).json().contains("Holder-Input")
+}
+
+test "each kind of large type takes its defaults" {
+  expect is_published(each(Bulk.all), each(Spread.all), 100)
+}
