@@ -7,14 +7,27 @@ import ./refusals { Refusal }
 import ./types { Type }
 import ./views
 
+// What a caller may send for an instance. It's worked out once, and indexed by name, so the time
+// that a value takes to check doesn't depend on how large its type is.
+type Shape =
+  | object(Members)
+  | tagged(tag_field: Text, cases: Map<Text, Members>)
+  | one_of(Set<Text>)
+  | any_text
+
+data Members { types: Map<Text, Type>, required: List<Text> }
+
 // This takes instances and not declarations, since a default may suit Box<text> and not Box<User>.
 pub fn check(bodies: Map<Type, Body>) fails Refusal {
+  var shapes = Map<Type, Shape>()
+  for instance, body in bodies { shapes[instance] = shape_of(body) }
+
   var places = List<Text>()
   for instance, body in bodies {
     match body {
-      :record(fields) => for name in misfits(bodies, fields) { places.push("{instance}.{name}") }
+      :record(fields) => for name in misfits(shapes, fields) { places.push("{instance}.{name}") }
       :variant(_, cases) => for case in cases {
-        for name in misfits(bodies, case.fields) { places.push("{instance}.{case.tag}.{name}") }
+        for name in misfits(shapes, case.fields) { places.push("{instance}.{case.tag}.{name}") }
       }
       :enumeration(_) | :formatted_text(_) => {}
     }
@@ -23,26 +36,44 @@ pub fn check(bodies: Map<Type, Body>) fails Refusal {
   if places.min() is some(place) { fail Refusal { place, reason: :invalid_default } }
 }
 
+fn shape_of(body: Body) -> Shape {
+  match body {
+    :record(fields) => :object(members_of(fields))
+    :variant(tag_field, cases) =>
+      :tagged(tag_field, Map.of(cases, case => (case.tag, members_of(case.fields))))
+    :enumeration(tags) => :one_of(Set.of(tags))
+    :formatted_text(_) => :any_text
+  }
+}
+
+fn members_of(fields: [Field]) -> Members {
+  accepted = views.fields_in_view(fields, :input)
+  Members {
+    types: Map.of(accepted, field => (field.name, field.type)),
+    required: accepted.filter(field => field.presence is :required).map(field => field.name),
+  }
+}
+
 // The names of the fields whose defaults don't fit. A read-only field's is never published.
-fn misfits(bodies: Map<Type, Body>, fields: [Field]) -> List<Text> {
+fn misfits(shapes: Map<Type, Shape>, fields: [Field]) -> List<Text> {
   views.fields_in_view(fields, :input)
-    .filter(field => field.presence is :defaulted(value) and not fits(bodies, value, field.type))
+    .filter(field => field.presence is :defaulted(value) and not fits(shapes, value, field.type))
     .map(field => field.name)
 }
 
 // allow(may-not-terminate): each step goes into the value, or takes a `nullable` off the type.
-fn fits(bodies: Map<Type, Body>, value: Tree, type: Type) -> Bool {
+fn fits(shapes: Map<Type, Shape>, value: Tree, type: Type) -> Bool {
   match type {
     :boolean => value is :bool(_)
     :integer => value is :number(number) and is_written_as_integer(number)
     :number => value is :number(_)
     :text => value is :text(_)
     :anything => true
-    :list(inner) => value is :list(items) and items.all(item => fits(bodies, item, inner))
+    :list(inner) => value is :list(items) and items.all(item => fits(shapes, item, inner))
     :map(inner) =>
-      value is :object(members) and members.values.all(each => fits(bodies, each, inner))
-    :nullable(inner) => value is :null or fits(bodies, value, inner)
-    :named(_, _) => fits_body(bodies, value, bodies[type])
+      value is :object(members) and members.values.all(each => fits(shapes, each, inner))
+    :nullable(inner) => value is :null or fits(shapes, value, inner)
+    :named(_, _) => fits_shape(shapes, value, shapes[type])
     :parameter(_) => panic("an instance has no parameters")
   }
 }
@@ -52,26 +83,25 @@ fn is_written_as_integer(number: json.Number) -> Bool {
   number.source.trim_prefix("-").bytes.all(byte => byte.is_digit())
 }
 
-fn fits_body(bodies: Map<Type, Body>, value: Tree, body: Body) -> Bool {
-  match body {
-    :record(fields) => fits_object(bodies, value, fields, none)
-    :variant(tag_field, cases) => {
+fn fits_shape(shapes: Map<Type, Shape>, value: Tree, shape: Shape) -> Bool {
+  match shape {
+    :object(accepted) => fits_object(shapes, value, accepted, none)
+    :tagged(tag_field, cases) => {
       tag = value.get(tag_field)?.as_text() else return false
-      cases.any(case => case.tag == tag and fits_object(bodies, value, case.fields, tag_field))
+      cases.get(tag) is some(accepted) and fits_object(shapes, value, accepted, tag_field)
     }
-    :enumeration(tags) => value is :text(tag) and tags.has(tag)
-    :formatted_text(_) => value is :text(_)
+    :one_of(tags) => value is :text(tag) and tags.has(tag)
+    :any_text => value is :text(_)
   }
 }
 
-fn fits_object(bodies: Map<Type, Body>, value: Tree, fields: [Field], tag_field: Str?) -> Bool {
+fn fits_object(shapes: Map<Type, Shape>, value: Tree, accepted: Members, tag_field: Str?) -> Bool {
   :object(members) = value else return false
-  accepted = views.fields_in_view(fields, :input)
   for at, name in members.names {
     if tag_field == name { continue }
-    field = accepted.first_where(each => each.name == name) else return false
-    if not fits(bodies, members.values[at], field.type) { return false }
+    type = accepted.types.get(name) else return false
+    if not fits(shapes, members.values[at], type) { return false }
   }
 
-  accepted.all(field => field.presence is not :required or value.get(field.name) is not none)
+  accepted.required.all(name => value.get(name) is not none)
 }
