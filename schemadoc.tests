@@ -131,6 +131,21 @@ test "a reference from another file resolves even if the document's URI has a fr
     == `{"$ref":"https://shop.example/types.json#/$defs/User"}`
 }
 
+test "a generic type may link to a larger instance of itself, if the link doesn't hold one" {
+  item = Type.parameter("T")
+  declared = [
+    record("Link", [field("href", :text)]).generic(["T"]),
+    record("Page", [
+      field("items", :list(item)),
+      field("grouped", named("Link", [named("Page", [:list(item)])])),
+    ]).generic(["T"]),
+  ]
+
+  tree = document(declared, [output(named("Page", [:text]))]).tree()
+  expect tree.at("$defs").entries().map(member => copy member.name)
+    == ["Link-Page-list-text", "Page-text"]
+}
+
 test "a root is checked as a field's type is" {
   box = record("Box", []).generic(["T"])
   expect document([box], [input(:list(named("Bag")))]) fails Refusal {
