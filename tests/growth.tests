@@ -5,27 +5,49 @@ import schemadoc { Declaration, Type, field, named, record }
 import ./reader
 import ./worlds { World }
 
-// Only the heights of an instance's arguments are kept, since their sizes can double at each step.
-data Instance { name: Text, heights: List<Int> }
+// A type, whose parts are given by their numbers since its size can double at each step. Only an
+// instance has a name. A list, a map and a nullable are alike here, and so are all the leaves.
+data Term { name: Text?, parts: List<Int>, height: Int }
+
+data Terms { all: List<Term> = [], numbers: Map<Term, Int> = Map() }
 
 pub fn is_endless(declared: [Declaration], name: Str) -> Bool {
   // To get taller than this, an argument has to come back to some parameter taller than it left.
-  tallest = declared.flat_map(each => field_types(each).map(type => height(type, Map()))).max()
-  limit = (declared.sum(each => each.parameters.size) + 1) * (tallest else 0)
+  tallest = declared.flat_map(each => field_types(each).map(type => height(type))).max()
+  limit = (declared.sum(each => each.parameters.size) + 2) * (tallest else 1)
 
-  start = Instance { name, heights: reader.declaration_of(declared, name).parameters.map(_ => 0) }
-  var seen = Set<Instance>(), waiting: List<Instance> = [start]
-  while waiting.pop() is some(instance) {
-    if instance.heights.any(each => each > limit) { return true }
-    if not seen.add(instance) { continue }
-
-    declaration = reader.declaration_of(declared, instance.name)
-    var heights = Map<Text, Int>()
-    for at, parameter in declaration.parameters { heights[parameter] = instance.heights[at] }
-    for type in field_types(declaration) { waiting.append(instances_in(type, heights)) }
+  start = named(name, reader.declaration_of(declared, name).parameters.map(_ => Type.text))
+  var terms = Terms {}, seen = Set<Int>()
+  var waiting: List<Int> = [terms.number_of(start, Map())]
+  while waiting.pop() is some(number) {
+    if not seen.add(number) { continue }
+    term = copy terms.all[number]
+    if term.height > limit { return true }
+    if term.name is some(head) {
+      declaration = reader.declaration_of(declared, head)
+      var bindings = Map<Text, Int>()
+      for at, parameter in declaration.parameters { bindings[parameter] = term.parts[at] }
+      for type in field_types(declaration) { waiting.push(terms.number_of(type, bindings)) }
+    } else {
+      waiting.extend(term.parts)
+    }
   }
 
   false
+}
+
+fn Terms.number_of(edit self, type: Type, bindings: Map<Text, Int>) -> Int {
+  if type is :parameter(parameter) { return bindings[parameter] }
+  parts = parts_of(type).map(part => @number_of(part, bindings))
+  term = Term {
+    name: if type is :named(name, _) { name } else { none },
+    parts,
+    height: 1 + (parts.map(part => @all[part].height).max() else 0),
+  }
+
+  number = @numbers.get_or_insert(term, @all.size)
+  if number == @all.size { @all.push(term) }
+  number
 }
 
 fn field_types(declaration: Declaration) -> List<Type> {
@@ -36,39 +58,41 @@ fn field_types(declaration: Declaration) -> List<Type> {
   }
 }
 
-// As NOTES.md says, an instance inside an argument counts even if no field uses that argument.
-fn instances_in(type: Type, heights: Map<Text, Int>) -> List<Instance> {
+fn parts_of(type: Type) -> List<Type> {
   match type {
-    :list(inner) | :map(inner) | :nullable(inner) => instances_in(inner, heights)
-    :named(name, arguments) => arguments.flat_map(each => instances_in(each, heights))
-      + [Instance { name, heights: arguments.map(each => height(each, heights)) }]
+    :list(inner) | :map(inner) | :nullable(inner) => [inner]
+    :named(_, arguments) => arguments
     else => []
   }
 }
 
-fn height(type: Type, heights: Map<Text, Int>) -> Int {
-  match type {
-    :list(inner) | :map(inner) | :nullable(inner) => 1 + height(inner, heights)
-    :named(_, arguments) => 1 + (arguments.map(each => height(each, heights)).max() else 0)
-    :parameter(name) => heights.get(name) else 0
-    else => 0
-  }
-}
+fn height(type: Type) -> Int { 1 + (parts_of(type).map(part => height(part)).max() else 0) }
 
-// Every record with the parameters T and U that passes two of a few arguments to an A or a B.
-fn small_generics(name: Str) -> List<Declaration> {
+// Every record with the parameters T and U that holds `held`, and passes two of a few arguments to
+// an A or a B.
+fn small_generics(name: Str, held: Type) -> List<Declaration> {
   (t, u) = (Type.parameter("T"), Type.parameter("U"))
-  arguments: List<Type> = [:text, t, u, :list(t), :nullable(u), named("B", [u, :map(:text)])]
+  arguments: List<Type> = [
+    :text,
+    t,
+    u,
+    :list(t),
+    :nullable(u),
+    named("B", [u, :map(:text)]),
+    named("A", [:list(t), u]),
+  ]
   ["A", "B"].flat_map(target => arguments.flat_map(first => arguments.map(second => {
-    record(name, [field("next", named(target, [first, second]))]).generic(["T", "U"])
+    record(name, [field("held", held), field("next", named(target, [first, second]))])
+      .generic(["T", "U"])
   })))
 }
 
 test "each pair of small generics is refused exactly when its instances never end" {
   roots = [schemadoc.output(named("A", [:integer, :boolean]))]
+  held: Type = each(Type.text, Type.parameter("T"), Type.list(:parameter("U")))
   var accepted = 0, refused = 0
-  for a in small_generics("A") {
-    for b in small_generics("B") {
+  for a in small_generics("A", :text) {
+    for b in small_generics("B", held) {
       // `publish` compares the package's verdict with the model's.
       world = World { declared: [a, b], roots }
       if world.publish() is none { refused += 1 } else { accepted += 1 }
