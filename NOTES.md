@@ -31,7 +31,7 @@
 - A default has the shape of an input. An integer's is written in digits alone, so 1.0 is refused.
   A formatted text's only has to be a string.
 - A read-only field's default is neither published nor checked.
-- A generic type that passes itself a larger argument is refused even if it does so inside an
-  argument that no field uses.
+- A generic type is refused if its instances never end, following the fields of both views together,
+  even if no root leads to it. An argument that no field holds, as in a typed link, isn't followed.
 - If there are several mistakes, one is reported, and the order of the declarations and of the roots
   doesn't change which.

@@ -35,3 +35,13 @@ test "an argument may be wrapped if it never comes back" {
   expect first_endless([passing("A", "A", :text, :list(t()))]) is none
   expect first_endless([passing("A", "B", :list(t()), u()), passing("B", "B", t(), u())]) is none
 }
+
+test "growth inside an argument counts only if a field holds that argument, however indirectly" {
+  larger = named("A", [:list(t()), u()])
+  middle = passing("B", "C", u(), t())
+  last = record("C", [field("item", :map(u()))]).generic(["T", "U"])
+
+  growing = [passing("A", "B", larger, :text), middle, last]
+  expect first_endless(each(growing[..], growing.reversed()[..])) == "A"
+  expect first_endless([passing("A", "B", :text, larger), middle, last]) is none
+}
