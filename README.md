@@ -91,7 +91,8 @@ that `.tree()` or `.schema_of()` gives.
   records and cases are closed.
 - **The document's choices are your roots,** each in its own view.
 - **Nothing is split needlessly.** A name has `-Input` or `-Output` added only if a chain of declared
-  fields leads from its type to one that's read-only, write-only or defaulted.
+  fields leads from its type to one that's read-only, write-only or defaulted. An input's
+  name never gets `-Output` added, nor an output's `-Input`.
 - **Colliding tags are refused,** and so is a declaration or a field that's declared twice.
 - **Order doesn't matter.** Reordering declarations, fields, cases, tags or roots gives an identical
   document. If one order is accepted, no other is refused.
@@ -106,7 +107,7 @@ The claims are in schemadoc.stet and proved.stet, and on `Definitions` in src/de
 - The other refusals, and that order doesn't change which of several mistakes is reported.
 - That `record`, `write_only`, `.optional()` and the like build what they say.
 - That the document has no unused definition, lists things in sorted order, and gives a split type
-  the suffix of the right view, whatever the roots are.
+  its suffix whatever the roots are.
 
 The tests generate declarations with every kind of type, default and description, and read each
 document back keyword by keyword. They compare the verdicts on endless expansion with a slow model,

@@ -28,6 +28,12 @@ pub type Definitions { pub readonly entries: Map<TypeView, Definition> }
   // No field or tag can overwrite another when it's written as a member.
   claim every _, definition in @entries { definition.body.is_unambiguous() }
 
+  // A name is its type's, and never mentions the other view.
+  claim every key, definition in @entries {
+    definition.name.bytes == names.name_of(key.type, none)
+      or definition.name.bytes == names.name_of(key.type, key.view)
+  }
+
   // Entries that share a name are of the same type, with the same fields and references.
   claim every a, _ in @entries {
     every b, _ in @entries {
