@@ -71,7 +71,9 @@ A definition's name lists its type from left to right, and then the view if the 
 - an unknown type or parameter, or the wrong number of arguments
 - a type's name that's empty, has a hyphen, or is a built-in type's, such as `list`
 - a generic type that would expand forever, such as a `Nest<T>` that holds a `Nest<list<T>>`
-- a default that a caller couldn't send for its field
+- a default that a caller couldn't send for its field, though a text's format isn't checked
+
+A write-only field's default is published in its input view, so don't use a secret as one.
 
 There are no limits on size, and generics can describe a document that's exponentially larger than
 they are. So don't pass it declarations from people you don't trust.
@@ -79,8 +81,9 @@ they are. So don't pass it declarations from people you don't trust.
 ## What's proved
 These hold for every call that returns. They go from your list of declarations to the `json.Tree`
 that `.tree()` or `.schema_of()` gives.
-- **Every reference resolves.** Each `$ref`, at any depth, names a member of `$defs` once its escapes
-  are undone. With a `base`, it leads into the document at that URI, which you have to get right.
+- **Every reference resolves.** Each `$ref` in a schema, at any depth, names a member of `$defs` once
+  its escapes are undone. With a `base`, it points into the document at that URI, which you have to
+  get right.
 - **Different shapes never share a name.** Two views with one name are of the same type, with the
   same fields and references, and the one schema that's written is right for both.
 - **An output has no write-only field.** No walk from an output's schema, through references, cases,
@@ -111,5 +114,6 @@ The claims are in schemadoc.stet and proved.stet, and on `Definitions` in src/de
 
 The tests generate declarations with every kind of type, default and description, and read each
 document back keyword by keyword. They compare the verdicts on endless expansion with a slow model,
-and those on defaults with a small validator. They also go up to 20,000 types, and give the demo's
-document to Python's `jsonschema` where it's installed.
+and those on defaults with a small validator. They also go up to 20,000 types, check that the work on
+defaults keeps in step with their size, and give the demo's document to Python's `jsonschema` where
+it's installed.
