@@ -1,47 +1,52 @@
 # Notes
 
 ## Open questions about the spec
-- Does "sharing the definitions that agree" reach across types? Here it doesn't. A type's two views
-  share a definition when they agree, but two types that happen to look alike keep their own names.
-- May an object have members that its view doesn't list? Here it may not, so that an output view
-  rejects a leaked write-only field. The price is that a client who validates responses needs the
-  new document when a field is added.
-- Does "declaration order" include the order of fields and cases? Here it does, so the document
-  lists them by name, and not as the author wrote them.
-- Should a write-only field's default be published? Here it is, in the input view, so a password
-  that defaults to `"hunter2"` shows that to every reader. If it were left out, clients would only
-  learn that the field is optional.
-- Should a default that can never be filled in be refused? Here it isn't. If a `Node`'s `next` is a
-  `Node` that defaults to `{}`, that value needs the same default again, without end, and no finite
-  output fits `Node-Output`.
-- Should a formatted text's default be in its format? Here any string will do, such as `"banana"` for
-  a `date`, which a validator that checks formats rejects. Only well-known formats could be checked.
-- May a read-only field and a write-only one share a name, as when `owner` is sent as an id and
-  comes back as a record? Here that's refused, so a write-only field's name is never in its output.
-- Should the document's size have a limit? Here it has none. Twenty generics that each pass a
-  `Pair<T, T>` to the next make 16 MB, and each further one doubles that.
+None.
 
 ## Rules that must always hold
 1. Every reference in my document leads to a definition in it.
 2. Two different shapes never share a name.
 3. A write-only field never appears in an output view, however deeply it's nested. Nor does a
-   read-only field appear in an input view, and no other field is lost.
-4. A type has two versions only if its views differ.
+   read-only field appear in an input view, and no other field is lost from either.
+4. A type's input and output are two versions only if they differ, and its patch has a version of
+   its own only if it differs from the input.
 5. A variant whose tags collide is refused.
 6. The order in which I declare things doesn't change the document.
+7. However deeply it's nested, a patch never lets a caller set a read-only field, set a create-only
+   field outside a list, or send null for a required field whose type doesn't take null. Every other
+   field can be set.
+8. Asking for patches, or marking fields create-only, never renames or changes an input's or an
+   output's definition. A document with no patch in it is what it was before patches, byte for byte.
 
 ## Other rules
+- Only the views of one type share a definition. Two types that happen to look alike keep their own
+  names.
+- An object may have no member that its view doesn't list. So a client who validates responses needs
+  the new document when a field is added.
+- Fields and cases are listed by name, and not as the author wrote them.
+- A write-only field's default is published in the input view, even if it's a secret.
+- A default that can never be filled in is accepted, as when a `Node`'s `next` is a `Node` that
+  defaults to `{}`. No finite output then fits `Node-Output`.
+- A formatted text's default may be any string, such as `"banana"` for a `date`.
+- A read-only field and a write-only one may not share a name.
+- The document's size has no limit. Twenty generics that each pass a `Pair<T, T>` to the next make
+  16 MB, and each further one doubles that.
 - A type whose views differ keeps its `-Input` or `-Output` even if the roots use only one view.
+- A patch that's the same as its input goes by the input's name, even if no root is an input.
+- A patch is compared with its input as the two are written. So a read-only field never makes them
+  differ, whatever it holds or is marked, and nor does what's inside a list.
+- A patch root is refused exactly when an input root of that type is, with the same refusal. So a
+  wrong default refuses it, though it publishes none, even behind a create-only field.
 - Names and tags are compared byte for byte, so `card` and `Card` don't collide.
 - A variant or an enumeration with no cases is allowed, and accepts nothing. So is a document with
   no roots.
 - A fragment in the `base` given to `schema_of` is dropped, so `types.json#` means `types.json`.
 - Of `optional` and `defaulted`, the last one called on a field wins.
 - Every declaration is checked, but defaults are checked only in the types that the roots lead to,
-  through the fields of either view.
+  through the fields of any view.
 - A default has the shape of an input. An integer's is written in digits alone, so 1.0 is refused.
 - A read-only field's default is neither published nor checked.
-- A generic type is refused if its instances never end, following the fields of both views together,
+- A generic type is refused if its instances never end, following the fields of all views together,
   even if no root leads to it. An argument that no field holds, as in a typed link, isn't followed.
 - If there are several mistakes, one is reported, and the order of the declarations and of the roots
   doesn't change which.
