@@ -12,6 +12,13 @@ test "a field stays write-only whatever else is said about it" {
   expect write_only("pin", :text).defaulted(:text("0000")).access == :write_only
 }
 
+test "create-only combines with the other marks in any order" {
+  pin = write_only("pin", :text)
+  expect pin.create_only() == Field { ..pin, is_create_only: true }
+  expect pin.create_only().optional() == pin.optional().create_only()
+  expect pin.create_only().defaulted(:text("0")) == pin.defaulted(:text("0")).create_only()
+}
+
 // One definition, from the document that has every root.
 fn definition(name: Str, declared: [Declaration]) -> Text {
   document(declared, all_roots(declared)).tree().at("$defs").at(name).json()

@@ -24,6 +24,7 @@ pub data Field {
   access: Access = :read_write,
   presence: Presence = :required,
   description: Text? = none,
+  is_create_only: Bool = false,
 }
 
 pub type Access = read_write | read_only | write_only
@@ -50,6 +51,9 @@ pub fn Field.optional(take self) -> Field { Field { ..self, presence: :optional 
 pub fn Field.defaulted(take self, take value: json.Tree) -> Field {
   Field { ..self, presence: :defaulted(value) }
 }
+
+// A patch may not set the field, such as a login. Inputs and outputs are as they would be anyway.
+pub fn Field.create_only(take self) -> Field { Field { ..self, is_create_only: true } }
 
 pub fn Body.tags(self) -> List<Text> {
   match self {

@@ -78,6 +78,7 @@ spec fn stands_for(kept: Field, field: Field, view: View) -> Bool {
   kept.name == field.name
     and identical(kept.type, field.type)
     and kept.access == field.access
+    and kept.is_create_only == field.is_create_only
     and kept.description == field.description
     and if is_filled_in {
       kept.presence is :required

@@ -53,6 +53,11 @@ test "declaration order doesn't change the document" (seed: u32, order: u32) {
   expect worlds.shuffled(world, order).publish()?.json() == world.publish()?.json()
 }
 
+test "marking fields create-only changes no input or output" (seed: u32) {
+  world = worlds.world(seed)
+  expect worlds.unmarked(world).publish()?.json() == world.publish()?.json()
+}
+
 test "the text reads back as the tree, whose roots and definitions are sorted" (seed: u32) {
   published = worlds.world(seed).publish() else return
   tree = published.tree()

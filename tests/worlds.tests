@@ -27,8 +27,8 @@ pub const leaves: List<Type> = [:boolean, :integer, :number, :text, :anything]
 
 pub data World { declared: List<Declaration>, roots: List<Root> }
 
-// A write-only field's name begins with "secret", and a read-only one's with "stamp". All that a
-// world can be refused for is endless expansion.
+// A write-only field's name begins with "secret", and a read-only one's with "stamp". A field of
+// any kind may be create-only. All that a world can be refused for is endless expansion.
 pub fn world(seed: u32) -> World {
   var rng = random.new(seed)
   arities = List.filled_by(2 + rng.below(6), _ => max(0, rng.below(5) - 2))
@@ -76,6 +76,19 @@ pub fn shuffled(take original: World, seed: u32) -> World {
   }
 
   mixed
+}
+
+// The same world, with no field marked create-only.
+pub fn unmarked(take original: World) -> World {
+  var plain = original
+  for edit declaration in plain.declared {
+    declaration.body = declaration.body.map_fields(fields => fields.map(field => Field {
+      ..field,
+      is_create_only: false,
+    }))
+  }
+
+  plain
 }
 
 // This comes last, since a field's default may be a value of any declaration.
@@ -148,6 +161,7 @@ fn Maker.fields(edit self, parameters: [Text]) -> List<Field> {
     }
 
     field.description = @description(field.name)
+    if @rng.below(8) == 0 { field = field.create_only() }
     if @rng.below(5) == 0 { field.optional() } else { field }
   })
 }
