@@ -142,6 +142,8 @@ spec fn is_fit_for(view: View, body: Body) -> Bool {
       match view {
         :input => field.access != :read_only
         :output => field.access != :write_only and field.presence is not :defaulted(_)
+        :patch =>
+          field.access != :read_only and not field.is_create_only and field.presence is :optional
       }
     }
   }

@@ -18,6 +18,7 @@ pub fn definition_name(instance: Type, view: View?) -> Text {
     none => {}
     some(:input) => name.add("-Input")
     some(:output) => name.add("-Output")
+    some(:patch) => name.add("-Patch")
   }
 
   name
@@ -50,6 +51,7 @@ spec fn suffix(view: View?) -> [u8] {
     none => []
     some(:input) => "-Input".bytes
     some(:output) => "-Output".bytes
+    some(:patch) => "-Patch".bytes
   }
 }
 

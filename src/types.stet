@@ -56,6 +56,23 @@ pub fn Type.target(self) -> Type? {
   }
 }
 
+// What a patch of this type holds. A map's values may be null, which removes their keys. A list is
+// replaced whole, and a declared type's patch is up to its definition, so neither changes here.
+pub fn Type.patch(self) -> Type {
+  claim identical(result, @as_patch())
+
+  match self {
+    :map(value) => :map(value.patch().with_null())
+    :nullable(inner) => :nullable(inner.patch())
+    :boolean | :integer | :number | :text | :anything | :list(_) => self
+    :named(_, _) | :parameter(_) => self
+  }
+}
+
+pub fn Type.with_null(take self) -> Type {
+  if self is :nullable(_) | :anything { self } else { :nullable(self) }
+}
+
 // Whether a declaration may have this name. A definition's name is the heads of its type, joined by
 // hyphens, so a name that had one or was a built-in type's could make two types read alike.
 pub fn is_valid_name(name: Str) -> Bool {
@@ -72,6 +89,21 @@ pub spec fn Type.holds(self, target: Type) -> Bool {
     :named(_, _) => identical(self, target)
   }
 }
+
+pub spec fn Type.as_patch(self) -> Type {
+  match self {
+    :map(value) => :map(value.as_patch().or_null())
+    :nullable(inner) => :nullable(inner.as_patch())
+    :boolean | :integer | :number | :text | :anything | :list(_) => self
+    :named(_, _) | :parameter(_) => self
+  }
+}
+
+pub spec fn Type.or_null(self) -> Type {
+  if @takes_null() { self } else { :nullable(self) }
+}
+
+pub spec fn Type.takes_null(self) -> Bool { self is :nullable(_) | :anything }
 
 // What a type that's written in a generic declaration means in one of its instances.
 pub spec fn Type.with_arguments(self, parameters: [Text], arguments: [Type]) -> Type {

@@ -1,20 +1,22 @@
-// What a body looks like on its way into a service, and on its way out.
+// What a body looks like on its way into a service, on its way out, and in a patch that changes
+// part of it.
 
 import ./declarations { Access, Body, Field }
+import ./types { Type }
 
-pub type View = input | output
+pub type View = input | output | patch
 
-table shows(view: View, access: Access) -> Bool {
-  :input  | :read_only  => false
-  :output | :write_only => false
-  _       | _           => true
+table shows(view: View, access: Access, is_create_only: Bool) -> Bool {
+  :input or :patch | :read_only  | _    => false
+  :output          | :write_only | _    => false
+  :patch           | _           | true => false
+  _                | _           | _    => true
 }
 
-// Leaves out the fields that the view hides. In an output, the service has filled in each default,
-// so those fields are required. Their default values go too, since one may hold a write-only field.
+// Leaves out the fields that the view hides, and gives the others as it has them.
 pub fn in_view(body: Body, view: View) -> Body {
   claim is_view_of(result, body, view)
-  claim if is_uniform(body) { identical(result, body) }
+  claim if view != :patch and is_uniform(body) { identical(result, body) }
   claim if body.is_unambiguous() { result.is_unambiguous() }
 
   body.map_fields(fields => fields_in_view(fields, view))
@@ -22,17 +24,31 @@ pub fn in_view(body: Body, view: View) -> Body {
 
 pub fn fields_in_view(fields: [Field], view: View) -> List<Field> {
   claim are_view_of(result, fields, view)
-  claim if every field in fields { is_same_in_both(field) } { identical(result, fields) }
+  claim if view != :patch and every field in fields { is_same_in_both(field) } {
+    identical(result, fields)
+  }
+
   claim if fields.all_distinct(field => field.name) { result.all_distinct(field => field.name) }
 
-  fields.filter(field => shows(view, field.access)).map(field => field_in_view(field, view))
+  fields
+    .filter(field => shows(view, field.access, field.is_create_only))
+    .map(field => field_in_view(field, view))
 }
 
 fn field_in_view(field: Field, view: View) -> Field {
-  if view == :output and field.presence is :defaulted(_) {
-    Field { ..field, presence: :required }
-  } else {
-    field
+  match (view, field.presence) {
+    (:input, _) | (:output, :required | :optional) => field
+
+    // The service has filled the default in. Its value goes, since it may hold a write-only field.
+    (:output, :defaulted(_)) => Field { ..field, presence: :required }
+    (:patch, :required) => Field { ..field, type: field.type.patch(), presence: :optional }
+
+    // Null removes an optional field, and resets a defaulted one.
+    (:patch, :optional | :defaulted(_)) => Field {
+      ..field,
+      type: field.type.patch().with_null(),
+      presence: :optional,
+    }
   }
 }
 
@@ -64,27 +80,40 @@ pub spec fn is_view_of(shown: Body, body: Body, view: View) -> Bool {
 }
 
 pub spec fn are_view_of(shown: [Field], fields: [Field], view: View) -> Bool {
-  hidden: Access = if view == :input { :read_only } else { :write_only }
   (every kept in shown {
-    kept.access != hidden and any field in fields { stands_for(kept, field, view) }
+    not is_hidden(kept, view) and any field in fields { stands_for(kept, field, view) }
   })
     and every field in fields {
-      field.access == hidden or any kept in shown { stands_for(kept, field, view) }
+      is_hidden(field, view) or any kept in shown { stands_for(kept, field, view) }
     }
+}
+
+spec fn is_hidden(field: Field, view: View) -> Bool {
+  match view {
+    :input => field.access == :read_only
+    :output => field.access == :write_only
+    :patch => field.access == :read_only or field.is_create_only
+  }
 }
 
 spec fn stands_for(kept: Field, field: Field, view: View) -> Bool {
   is_filled_in = view == :output and field.presence is :defaulted(_)
   kept.name == field.name
-    and identical(kept.type, field.type)
+    and identical(kept.type, if view == :patch { type_in_patch(field) } else { field.type })
     and kept.access == field.access
     and kept.is_create_only == field.is_create_only
     and kept.description == field.description
-    and if is_filled_in {
+    and if view == :patch {
+      kept.presence is :optional
+    } else if is_filled_in {
       kept.presence is :required
     } else {
       identical(kept.presence, field.presence)
     }
+}
+
+spec fn type_in_patch(field: Field) -> Type {
+  if field.presence is :required { field.type.as_patch() } else { field.type.as_patch().or_null() }
 }
 
 // A body that isn't uniform really does have two different views.

@@ -1,4 +1,4 @@
-import ../schemadoc { case, field, read_only, write_only }
+import ../schemadoc { case, field, named, read_only, write_only }
 
 fn account_fields() -> List<Field> {
   [
@@ -16,6 +16,35 @@ test "an input has no read-only field, and keeps its defaults" {
 test "an output has no write-only field, and requires what was defaulted" {
   expect in_view(:record(account_fields()), :output)
     == :record([read_only("id", :integer), field("bio", :text).optional(), field("role", :text)])
+}
+
+test "a patch requires nothing, and adds null only to what was optional or defaulted" {
+  expect in_view(:record(account_fields()), :patch) == :record([
+    field("bio", :nullable(:text)).optional(),
+    field("role", :nullable(:text)).optional(),
+    write_only("password", :text).optional(),
+  ])
+}
+
+test "only a patch hides a create-only field" {
+  body = Body.record([field("login", :text).create_only()])
+  expect in_view(body, :patch) == :record([])
+  expect in_view(body, each(:input, :output)) == body
+}
+
+test "a patch doesn't add null to a type that takes it already" {
+  type = each(Type.anything, :nullable(:text))
+  body =
+    Body.record([field("one", type).optional(), field("many", :nullable(:map(type))).optional()])
+  expect in_view(body, :patch) == body
+}
+
+test "a patch adds null to a map's values at any depth, but not in a list or an argument" {
+  counts = Type.map(:integer)
+  expect Type.nullable(:map(counts)).patch()
+    == :nullable(:map(:nullable(:map(:nullable(:integer)))))
+  expect Type.map(:list(counts)).patch() == :map(:nullable(:list(counts)))
+  expect named("Box", [counts]).patch() == named("Box", [counts])
 }
 
 test "a case stays even if its view hides all of its fields" {
