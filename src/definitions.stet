@@ -57,11 +57,11 @@ pub fn Definitions.new(
   claim every key, definition in result.entries { is_described(catalog, key, definition) }
   claim every key, definition in result.entries {
     definition.name.bytes == names.name_of(key.type, none) or any chain: List<Type> {
-      chain.has(key.type) and splitting.is_justified(chain, bodies)
+      chain.has(key.type) and splitting.is_justified(chain, bodies, :output)
     }
   }
 
-  split = splitting.split_instances(bodies)
+  split = splitting.split_instances(bodies, :output)
   var entries = Map<TypeView, Definition>(), waiting = copy starts
   while waiting.pop() is some(key) {
     invariant every start in starts { entries.has(start) or waiting.has(start) }
@@ -155,7 +155,7 @@ proof fn namesakes_are_alike(
   split: Set<Type>,
   entries: Map<TypeView, Definition>,
 ) {
-  require splitting.covers_differences(split, bodies)
+  require splitting.covers_differences(split, bodies, :output)
   require every key, definition in entries {
     catalog.is_concrete(key.type)
       and follows_split(key, definition, split, bodies)

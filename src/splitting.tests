@@ -3,9 +3,9 @@ import ./catalog { Catalog }
 import ./declarations { Declaration }
 import ./instances
 
-fn split_from(starts: [Type], declarations: [Declaration]) -> List<Text> {
+fn split_from(starts: [Type], declarations: [Declaration], view: View = :output) -> List<Text> {
   bodies = instances.instantiate(Catalog.new(declarations), starts)
-  split_instances(bodies).map(instance => "{instance}").sorted()
+  split_instances(bodies, view).map(instance => "{instance}").sorted()
 }
 
 test "a difference reaches whatever holds it, and not what it holds" {
@@ -52,4 +52,34 @@ test "each instance of a generic type is judged by the arguments that it uses" {
       record("User", [read_only("id", :integer)]),
     ],
   ) == ["Box<User>", "User"]
+}
+
+// A record whose patch can only differ through what it holds.
+fn link(name: Str, type: Type) -> Declaration {
+  record(name, [field("next", :nullable(type)).optional()])
+}
+
+test "a patch's difference goes round a cycle and through a map, and a cycle alone makes none" {
+  expect split_from(
+    [named(each("A", "B")), named("Loop")],
+    [
+      link("A", named("B")),
+      link("B", :map(:nullable(named("C")))),
+      record("C", [field("back", named("A"))]),
+      link("Loop", named("Loop")),
+    ],
+    :patch,
+  ) == ["A", "B", "C"]
+}
+
+test "a patch's difference doesn't come through a list or a read-only field" {
+  expect split_from(
+    [named("Listed"), named("Stamped")],
+    [
+      link("Listed", :map(:nullable(:list(named("User"))))),
+      record("Stamped", [read_only("author", named("User"))]),
+      record("User", [field("name", :text)]),
+    ],
+    :patch,
+  ) == ["User"]
 }

@@ -56,6 +56,17 @@ pub fn Type.target(self) -> Type? {
   }
 }
 
+// Whether what the type holds is inside a list. As in `target`, arguments don't count.
+pub fn Type.has_list(self) -> Bool {
+  claim result == @passes_through_list()
+
+  match self {
+    :list(_) => true
+    :map(inner) | :nullable(inner) => inner.has_list()
+    :boolean | :integer | :number | :text | :anything | :named(_, _) | :parameter(_) => false
+  }
+}
+
 // What a patch of this type holds. A map's values may be null, which removes their keys. A list is
 // replaced whole, and a declared type's patch is up to its definition, so neither changes here.
 pub fn Type.patch(self) -> Type {
@@ -88,6 +99,10 @@ pub spec fn Type.holds(self, target: Type) -> Bool {
     :list(inner) | :map(inner) | :nullable(inner) => inner.holds(target)
     :named(_, _) => identical(self, target)
   }
+}
+
+pub spec fn Type.passes_through_list(self) -> Bool {
+  self is :list(_) or (self is :map(inner) | :nullable(inner) and inner.passes_through_list())
 }
 
 pub spec fn Type.as_patch(self) -> Type {

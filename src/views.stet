@@ -1,7 +1,7 @@
 // What a body looks like on its way into a service, on its way out, and in a patch that changes
 // part of it.
 
-import ./declarations { Access, Body, Field }
+import ./declarations { Access, Body, Case, Field }
 import ./types { Type }
 
 pub type View = input | output | patch
@@ -16,7 +16,7 @@ table shows(view: View, access: Access, is_create_only: Bool) -> Bool {
 // Leaves out the fields that the view hides, and gives the others as it has them.
 pub fn in_view(body: Body, view: View) -> Body {
   claim is_view_of(result, body, view)
-  claim if view != :patch and is_uniform(body) { identical(result, body) }
+  claim if is_like_input(body, view) { identical(result, input_of(body)) }
   claim if body.is_unambiguous() { result.is_unambiguous() }
 
   body.map_fields(fields => fields_in_view(fields, view))
@@ -24,10 +24,7 @@ pub fn in_view(body: Body, view: View) -> Body {
 
 pub fn fields_in_view(fields: [Field], view: View) -> List<Field> {
   claim are_view_of(result, fields, view)
-  claim if view != :patch and every field in fields { is_same_in_both(field) } {
-    identical(result, fields)
-  }
-
+  claim if fields.all(field => is_as_in_input(field, view)) { identical(result, accepted(fields)) }
   claim if fields.all_distinct(field => field.name) { result.all_distinct(field => field.name) }
 
   fields
@@ -52,22 +49,71 @@ fn field_in_view(field: Field, view: View) -> Field {
   }
 }
 
-// Whether the body's own fields differ between the views, whatever the types that they hold do.
-pub fn differs_itself(body: Body) -> Bool {
-  claim result == not is_uniform(body)
+// Whether the body's own fields differ between this view and the input, whatever the types that
+// they hold do.
+pub fn differs_itself(body: Body, view: View) -> Bool {
+  claim result == not is_like_input(body, view)
 
-  body.any_field(field => field.access != :read_write or field.presence is :defaulted(_))
+  body.any_field(field => match view {
+    :input => false
+    :output => field.access != :read_write or field.presence is :defaulted(_)
+    :patch => field.access != :read_only
+      and (field.is_create_only
+        or field.presence is not :optional
+        or field.type.patch().with_null() != field.type)
+  })
 }
 
-pub spec fn is_uniform(body: Body) -> Bool {
+// The declared types that make this view of the body differ from its input, if their own do. A
+// patch has no read-only fields, and its lists hold inputs, so it never has the patches of those
+// types.
+pub fn sources_of_differences(body: Body, view: View) -> List<Type> {
+  claim every source: Type { result.has(source) == inherits(body, view, source) }
+
+  body.fields().filter_map(field => {
+    if view == :patch and (field.access == :read_only or field.type.has_list()) { return none }
+    field.type.target()
+  })
+}
+
+pub spec fn is_like_input(body: Body, view: View) -> Bool {
   every fields in body.field_lists() {
-    every field in fields { is_same_in_both(field) }
+    every field in fields { is_as_in_input(field, view) }
   }
 }
 
-spec fn is_same_in_both(field: Field) -> Bool {
-  field.access is :read_write and field.presence is :required | :optional
+spec fn is_as_in_input(field: Field, view: View) -> Bool {
+  match view {
+    :input => true
+    :output => field.access is :read_write and field.presence is :required | :optional
+    :patch => field.access is :read_only
+      or (not field.is_create_only
+        and field.presence is :optional
+        and identical(type_in_patch(field), field.type))
+  }
 }
+
+pub spec fn inherits(body: Body, view: View, source: Type) -> Bool {
+  any fields in body.field_lists() {
+    any field in fields {
+      field.type.holds(source)
+        and (view != :patch
+          or (field.access != :read_only and not field.type.passes_through_list()))
+    }
+  }
+}
+
+// The body without its read-only fields.
+pub spec fn input_of(body: Body) -> Body {
+  match body {
+    :record(fields) => :record(accepted(fields))
+    :variant(tag_field, cases) =>
+      :variant(tag_field, cases.map(case => Case { ..case, fields: accepted(case.fields) }))
+    :enumeration(_) | :formatted_text(_) => body
+  }
+}
+
+spec fn accepted(fields: [Field]) -> [Field] { fields.filter(field => field.access != :read_only) }
 
 // Whether a record, or each case of a variant, has the fields that belong in the view and no
 // others. All the rest is unchanged, such as a variant's tags and its tag member.
@@ -116,8 +162,11 @@ spec fn type_in_patch(field: Field) -> Type {
   if field.presence is :required { field.type.as_patch() } else { field.type.as_patch().or_null() }
 }
 
-// A body that isn't uniform really does have two different views.
-pub proof fn views_differ(body: Body, input: Body, output: Body) {
-  require not is_uniform(body), is_view_of(input, body, :input), is_view_of(output, body, :output)
-  claim not identical(input, output)
+// A body that isn't like its input really does have a different view.
+pub proof fn views_differ(body: Body, view: View, input: Body, other: Body) {
+  require not is_like_input(body, view),
+    is_view_of(input, body, :input),
+    is_view_of(other, body, view)
+  require view != :patch or body.is_unambiguous()
+  claim not identical(input, other)
 }

@@ -54,5 +54,26 @@ test "a case stays even if its view hides all of its fields" {
 }
 
 test "a read-only, defaulted or write-only field makes the views differ, and an optional one doesn't" {
-  expect account_fields().map(each => differs_itself(:record([each]))) == [true, false, true, true]
+  expect account_fields().map(each => differs_itself(:record([each]), :output))
+    == [true, false, true, true]
+}
+
+test "a field's patch is its input only if it's read-only, or is optional and gains no null" {
+  note = field("note", :nullable(:text))
+  alike = [
+    note.optional(),
+    read_only("id", :integer).create_only(),
+    write_only("key", :anything).optional(),
+  ]
+  expect not differs_itself(:record(alike), :patch)
+
+  different = each(
+    note,
+    note.defaulted(:null),
+    note.optional().create_only(),
+    field("note", :text).optional(),
+    field("notes", :nullable(:map(:text))).optional(),
+  )
+
+  expect differs_itself(:record(alike + [different]), :patch)
 }

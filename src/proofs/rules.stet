@@ -87,7 +87,7 @@ pub proof fn all_differences_are_declared(catalog: Catalog, bodies: Map<Type, Bo
   require every instance, body in bodies { instances.is_as_declared(catalog, instance, body) }
   claim every declared: List<Declaration> {
     every chain: List<Type> {
-      if catalog.is_catalog_of(declared) and splitting.is_justified(chain, bodies) {
+      if catalog.is_catalog_of(declared) and splitting.is_justified(chain, bodies, :output) {
         every instance in chain { views_differ(declared, instance) }
       }
     }
@@ -102,7 +102,7 @@ proof fn differences_are_declared(
   bodies: Map<Type, Body>,
   chain: List<Type>,
 ) {
-  require catalog.is_catalog_of(declared), splitting.is_justified(chain, bodies)
+  require catalog.is_catalog_of(declared), splitting.is_justified(chain, bodies, :output)
   require every instance, body in bodies { instances.is_as_declared(catalog, instance, body) }
   claim every instance in chain { views_differ(declared, instance) }
 
@@ -128,7 +128,7 @@ proof fn link_is_declared(
   require link is :named(name, arguments)
     and name == given.name
     and instances.is_filled_in(whole, sorted, given.parameters, arguments)
-  require not views.is_uniform(whole) or earlier.any(other => whole.holds(other))
+  require not views.is_like_input(whole, :output) or earlier.any(other => whole.holds(other))
   claim is_link(given, link, earlier)
 
   ordering.sorting_adds_no_field(given.body, sorted)
