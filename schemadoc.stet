@@ -1,5 +1,5 @@
 // Writes one JSON Schema document from descriptions of records and variants. Each type has an input
-// view and an output view, which share a definition unless they differ.
+// view, an output view and a patch view, which share a definition unless they differ.
 
 pub module
 
@@ -112,7 +112,7 @@ fn publish(catalog: Catalog, roots: [Root]) -> Document fails Refusal {
 
   catalog.check_roots(roots.map(root => root.type))
 
-  starts = roots.filter_map(root => TypeView { type: try root.type.target(), view: root.view })
+  starts = roots.filter_map(root => definitions.reference_in(root.type, root.view))
   proof instances.targets_are_concrete(catalog)
   bodies = instances.instantiate(catalog, starts.map(start => start.type))
   proof rules.all_differences_are_declared(catalog, bodies)
@@ -148,7 +148,11 @@ pub fn input(take type: Type) -> Root { Root { type, view: :input } }
 // A type as the service sends it back.
 pub fn output(take type: Type) -> Root { Root { type, view: :output } }
 
-// Both views of each declaration that isn't generic.
+// A change to part of a value, in the style of JSON Merge Patch. The document can't know what's
+// stored, so the service has to check the value that results.
+pub fn patch(take type: Type) -> Root { Root { type, view: :patch } }
+
+// The input and the output of each declaration that isn't generic.
 pub fn all_roots(declared: [Declaration]) -> List<Root> {
   declared
     .filter(each => each.parameters.is_empty())
@@ -178,7 +182,7 @@ pub fn formatted_text(name: Str, format: Str) -> Declaration {
 
 pub fn case(tag: Str, take fields: List<Field> = []) -> Case { Case { tag, fields } }
 
-// A field of both views. Any field is required until you call its `optional` or `defaulted`.
+// A field of every view. Any field is required until you call its `optional` or `defaulted`.
 pub fn field(name: Str, take type: Type) -> Field { Field { name, type } }
 
 // A field that the service sends back and never accepts, such as an id.

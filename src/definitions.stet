@@ -12,8 +12,8 @@ import ./views { View }
 pub data TypeView { type: Type, view: View }
 pub data Definition { name: Text, description: Text?, body: Body }
 
-// Each view of an instance has an entry, whose fields refer to entries for the same view. Two
-// entries with one name are written as one definition.
+// Each view of an instance has an entry, whose fields refer to entries for the same view, except
+// that a patch's lists refer to inputs. Entries with one name are written as one definition.
 pub type Definitions { pub readonly entries: Map<TypeView, Definition> }
   // Every reference resolves.
   claim every key, definition in @entries {
@@ -41,6 +41,11 @@ pub type Definitions { pub readonly entries: Map<TypeView, Definition> }
     }
   }
 
+// The entry that a type refers to in this view, if it holds a declared type.
+pub fn reference_in(type: Type, view: View) -> TypeView? {
+  TypeView { type: try type.target(), view: if type.has_list() { view.of_items() } else { view } }
+}
+
 // Defines these views of instances, and all that they refer to. `bodies` comes from `instantiate`.
 pub fn Definitions.new(
   catalog: Catalog,
@@ -61,7 +66,13 @@ pub fn Definitions.new(
     }
   }
 
-  split = splitting.split_instances(bodies, :output)
+  // Only a patch refers to a patch, so a document with none needn't look for their differences.
+  has_patch = starts.any(start => start.view == :patch)
+  split = Split {
+    outputs: splitting.split_instances(bodies, :output),
+    patches: if has_patch { splitting.split_instances(bodies, :patch) } else { Set() },
+  }
+
   var entries = Map<TypeView, Definition>(), waiting = copy starts
   while waiting.pop() is some(key) {
     invariant every start in starts { entries.has(start) or waiting.has(start) }
@@ -82,7 +93,7 @@ pub fn Definitions.new(
 
     if entries.has(key) { continue }
     body = views.in_view(bodies[key.type], key.view)
-    waiting.append(body.targets().map(target => TypeView { type: target, view: key.view }))
+    waiting.append(body.fields().filter_map(field => reference_in(field.type, key.view)))
     entries[key] = Definition {
       name: names.definition_name(key.type, named_view(key, split)),
       description: catalog.declarations[key.type.head()].description,
@@ -94,9 +105,15 @@ pub fn Definitions.new(
   Definitions { entries }
 }
 
-// The view that a definition's name gives, which is none if both views share it.
-fn named_view(key: TypeView, split: Set<Type>) -> View? {
-  if split.has(key.type) { key.view } else { none }
+// The instances whose output differs from their input, and those whose patch does.
+data Split { outputs: Set<Type>, patches: Set<Type> }
+
+// The view that a definition's name gives, which is none if the input and the output share it. A
+// patch that doesn't differ has its input's name.
+fn named_view(key: TypeView, split: Split) -> View? {
+  if key.view == :patch and split.patches.has(key.type) { return :patch }
+  if not split.outputs.has(key.type) { return none }
+  if key.view == :output { :output } else { :input }
 }
 
 // Whether the definition is a view of an instance of one of the catalog's declarations.
@@ -115,11 +132,11 @@ spec fn is_described(catalog: Catalog, key: TypeView, definition: Definition) ->
 spec fn follows_split(
   key: TypeView,
   definition: Definition,
-  split: Set<Type>,
+  split: Split,
   bodies: Map<Type, Body>,
 ) -> Bool {
   definition.name.bytes == names.name_of(key.type, named_view(key, split))
-    and (split.has(key.type)
+    and (split.outputs.has(key.type)
       or (bodies.get(key.type) is some(body) and identical(definition.body, body)))
 }
 
@@ -152,10 +169,10 @@ spec fn is_fit_for(view: View, body: Body) -> Bool {
 proof fn namesakes_are_alike(
   catalog: Catalog,
   bodies: Map<Type, Body>,
-  split: Set<Type>,
+  split: Split,
   entries: Map<TypeView, Definition>,
 ) {
-  require splitting.covers_differences(split, bodies, :output)
+  require splitting.covers_differences(split.outputs, bodies, :output)
   require every key, definition in entries {
     catalog.is_concrete(key.type)
       and follows_split(key, definition, split, bodies)
@@ -174,7 +191,7 @@ proof fn namesakes_are_alike(
   prove every a, _ in entries {
     every b, _ in entries {
       if entries[a].name == entries[b].name {
-        identical(a.type, b.type) and (a.view == b.view or not split.has(a.type))
+        identical(a.type, b.type) and (a.view == b.view or not split.outputs.has(a.type))
       }
     }
   } by {

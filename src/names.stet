@@ -8,7 +8,7 @@ import ./declarations { Declaration, has_valid_names, is_well_formed }
 import ./types { Type }
 import ./views { View }
 
-// The view is none for a definition that both views share.
+// The view is none for a definition that the input and the output share.
 pub fn definition_name(instance: Type, view: View?) -> Text {
   claim result.bytes == name_of(instance, view)
 

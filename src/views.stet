@@ -6,6 +6,11 @@ import ./types { Type }
 
 pub type View = input | output | patch
 
+// The view of a list's items. A patch replaces a list whole, so it has to give each item in full.
+pub fn View.of_items(self) -> View {
+  if self == :patch { :input } else { self }
+}
+
 table shows(view: View, access: Access, is_create_only: Bool) -> Bool {
   :input or :patch | :read_only  | _    => false
   :output          | :write_only | _    => false

@@ -29,7 +29,12 @@ pub fn document(definitions: Definitions, roots: [TypeView]) -> Tree {
 pub fn root_schema(definitions: Definitions, root: TypeView, base: Str) -> Tree {
   claim schemas.says_root(result, definitions.entries, root, base)
 
-  Writer { definitions, view: root.view, base }.type_schema(root.type)
+  writer = Writer { definitions, view: root.view, base }
+  if root.view == :patch {
+    writer.type_schema(root.type.patch())
+  } else {
+    writer.type_schema(root.type)
+  }
 }
 
 fn definitions_by_name(definitions: Definitions) -> Tree {
@@ -151,7 +156,10 @@ fn Writer.type_schema(self, type: Type) -> Tree {
     :number => of_json_type("number")
     :text => of_json_type("string")
     :anything => json.from_members([])
-    :list(item) => json.from_members([("type", :text("array")), ("items", @type_schema(item))])
+    :list(item) => {
+      items = Writer { ..self, view: @view.of_items() }.type_schema(item)
+      json.from_members([("type", :text("array")), ("items", items)])
+    }
     :map(value) =>
       json.from_members([("type", :text("object")), ("additionalProperties", @type_schema(value))])
 
