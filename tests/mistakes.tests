@@ -1,7 +1,7 @@
 // Puts mistakes into generated declarations, and expects the same refusal in any order.
 
 import random
-import schemadoc { Field, Refusal, case, field, input, named }
+import schemadoc { Field, Refusal, case, field, input, named, patch }
 import ./worlds { World }
 
 type Mistake =
@@ -16,6 +16,7 @@ type Mistake =
   | extra_arguments
   | unknown_root
   | parameter_as_root
+  | wrong_default
 
 type Mistakes = List<Mistake> where 1 <= it.size <= 6
 
@@ -39,6 +40,11 @@ fn make(mistake: Mistake, edit world: World, edit rng: random.Rng) {
       add(edit world, at, edit rng, [field(word, named(name, [:text, :text, :text]))])
     :unknown_root => world.roots.push(input(named("No{word}")))
     :parameter_as_root => world.roots.push(input(:parameter("No{word}")))
+    :wrong_default => {
+      world.declared.push(schemadoc.record(word, [field("size", :integer).defaulted(:null)]))
+      world.declared.push(schemadoc.record("Has{word}", [field("held", named(word)).create_only()]))
+      world.roots.push(input(named("Has{word}")))
+    }
   }
 }
 
@@ -65,6 +71,14 @@ test "a world with mistakes is refused for the same one in any order" (seed: u32
   for mistake in made { make(mistake, edit world, edit rng) }
   expect refusal_of(world) is not none
   expect refusal_of(worlds.shuffled(world, seed)) == refusal_of(world)
+}
+
+test "patch roots are refused as input roots are" (seed: u32, mistake: Mistake?) {
+  var world = worlds.world(seed), rng = random.new(seed)
+  if mistake is some(made) { make(made, edit world, edit rng) }
+  inputs = World { ..world, roots: world.roots.map(root => input(root.type)) }
+  patches = World { ..world, roots: world.roots.map(root => patch(root.type)) }
+  expect refusal_of(patches) == refusal_of(inputs)
 }
 
 test "the same endless generic is reported in any order" {

@@ -19,11 +19,16 @@ pub fn Reader.expect_schema(edit self, take schema: Tree, type: Type, view: View
     :anything => {}
     :list(item) => {
       expect_text(edit schema, "type", "array")
-      @expect_schema(removed(edit schema, "items"), item, view)
+      @expect_schema(
+        removed(edit schema, "items"),
+        item,
+        if view == :patch { :input } else { view },
+      )
     }
     :map(value) => {
       expect_text(edit schema, "type", "object")
-      @expect_schema(removed(edit schema, "additionalProperties"), value, view)
+      member = if view == :patch { removable(value) } else { value }
+      @expect_schema(removed(edit schema, "additionalProperties"), member, view)
     }
     :nullable(inner) => {
       choices = removed_choices(edit schema, "anyOf")
@@ -97,19 +102,30 @@ fn Reader.expect_object(
 
   for field in fields.sorted_by(field => field.name[..]) {
     if (view, field.access) is (:input, :read_only) | (:output, :write_only) { continue }
-    if (view, field.presence) is (_, :required) | (:output, :defaulted(_)) {
+    if view == :patch and (field.access == :read_only or field.is_create_only) { continue }
+    if (view, field.presence) is (:input | :output, :required) | (:output, :defaulted(_)) {
       required.push(:text(field.name))
     }
 
     var property = removed(edit properties, field.name)
     expect_annotations(edit property, field, view)
-    @expect_schema(property, bound(field.type, bindings), view)
+    var type = bound(field.type, bindings)
+    if view == :patch and field.presence is not :required { type = removable(type) }
+    @expect_schema(property, type, view)
   }
 
   expect properties.json() == `{}`
   if not required.is_empty() { expect_member(edit schema, "required", :list(required)) }
   expect_text(edit schema, "type", "object")
   expect schema.json() == `{"additionalProperties":false}`
+}
+
+// The type of something that a patch can remove, by sending null.
+fn removable(type: Type) -> Type {
+  match type {
+    :anything | :nullable(_) => type
+    else => :nullable(type)
+  }
 }
 
 fn expect_annotations(edit property: Tree, field: Field, view: View) {

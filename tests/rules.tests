@@ -1,7 +1,7 @@
 // Tries the rules in NOTES.md on the JSON that comes out, for generated declarations.
 
 import json { Tree }
-import schemadoc { Document, Root, input, output }
+import schemadoc { Document, Root, input, output, patch }
 import ./reader { Reader }
 import ./worlds { World }
 
@@ -36,7 +36,8 @@ test "a view never mentions a field that it hides" (seed: u32, view: schemadoc.V
 test "a type is split exactly when its views differ, whatever the roots are" (seed: u32) {
   var world = worlds.world(seed)
   reached = read_back(world, world.publish() else return)
-  world.roots = reached.keys().flat_map(root => [input(root.type), output(root.type)])
+  world.roots =
+    reached.keys().flat_map(root => [input(root.type), output(root.type), patch(root.type)])
   both = schemadoc.document(world.declared, world.roots)
   tree = both.tree()
   for root, reference in reached {
@@ -48,14 +49,51 @@ test "a type is split exactly when its views differ, whatever the roots are" (se
   }
 }
 
+test "a patch is named for itself if it differs from its input, and otherwise for that" (
+  seed: u32,
+) {
+  var world = worlds.world(seed)
+  types = read_back(world, world.publish() else return).keys().map(root => root.type)
+  world.roots = types.flat_map(type => [input(type), output(type), patch(type)])
+  published = schemadoc.document(world.declared, world.roots)
+  tree = published.tree()
+  for type in types {
+    (sent, patched) = (schema_of(published, input(type)), schema_of(published, patch(type)))
+    var met = Set<(Text, Text)>()
+    if reader.are_equivalent(tree, sent, patched, edit met) {
+      expect patched == sent
+      continue
+    }
+
+    reference = sent.at("$ref").text()
+    is_split = sent != schema_of(published, output(type))
+    stem = if is_split { reference.trim_suffix("-Input") } else { reference[..] }
+    expect patched.at("$ref").text() == "{stem}-Patch"
+  }
+}
+
 test "declaration order doesn't change the document" (seed: u32, order: u32) {
   world = worlds.world(seed)
   expect worlds.shuffled(world, order).publish()?.json() == world.publish()?.json()
 }
 
 test "marking fields create-only changes no input or output" (seed: u32) {
-  world = worlds.world(seed)
+  var world = worlds.world(seed)
+  world.roots.retain(root => root.view != :patch)
   expect worlds.unmarked(world).publish()?.json() == world.publish()?.json()
+}
+
+test "asking for patches renames and changes no other definition" (seed: u32) {
+  world = worlds.world(seed)
+  others = World { ..world, roots: world.roots.filter(root => root.view != :patch) }
+  (before, after) = (others.publish() else return, world.publish() else return)
+  for root in others.roots { expect schema_of(after, root) == schema_of(before, root) }
+
+  (old_tree, new_tree) = (before.tree(), after.tree())
+  for member in old_tree.at("$defs").entries() {
+    expect new_tree.at("$defs").at(member.name).json()
+      == old_tree.at("$defs").at(member.name).json()
+  }
 }
 
 test "the text reads back as the tree, whose roots and definitions are sorted" (seed: u32) {
@@ -77,7 +115,7 @@ test "most worlds are accepted, and have plenty of both shared and split definit
     for member in tree.at("$defs").entries() {
       if member.name.ends_with("-Input") or member.name.ends_with("-Output") {
         split += 1
-      } else {
+      } else if not member.name.ends_with("-Patch") {
         shared += 1
       }
     }
@@ -85,4 +123,22 @@ test "most worlds are accepted, and have plenty of both shared and split definit
 
   expect 150 <= accepted < 200
   expect shared >= 300 and split >= 300
+}
+
+test "among types that hold others, plenty of patches are shared and plenty aren't" {
+  var shared = 0, own = 0
+  for seed in 0..200 {
+    world = worlds.world(u32(seed))
+    published = world.publish() else continue
+    tree = published.tree()
+    for root, reference in read_back(world, published) {
+      if root.view != :patch or not reader.follow(tree, reference).json().contains("$ref") {
+        continue
+      }
+
+      if reference.ends_with("-Patch") { own += 1 } else { shared += 1 }
+    }
+  }
+
+  expect shared >= 20 and own >= 200
 }

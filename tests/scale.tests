@@ -1,7 +1,9 @@
 // Sizes that no generated world reaches.
 
 import json
-import schemadoc { all_roots, case, document, field, named, output, record, variant, write_only }
+import schemadoc {
+  all_roots, case, document, field, named, output, patch, record, variant, write_only,
+}
 
 const size = 20_000
 
@@ -13,6 +15,18 @@ test "one write-only field splits a long ring of records, and stays out of the o
 
   expect document(ring, all_roots(ring)).tree().at("$defs").entries().count() == 2 * size
   expect not document(ring, [output(named("R0"))]).json().contains("secret")
+}
+
+test "one create-only field gives a long ring of records their own patches" {
+  ring = List.filled_by(size, at => {
+    next = field("next", :nullable(named("R{(at + 1) % size}"))).optional()
+    login = field("login", :anything).optional().create_only()
+    record("R{at}", if at == size - 1 { [next, login] } else { [next] })
+  })
+
+  tree = document(ring, [patch(named("R0")), output(named("R0"))]).tree()
+  expect tree.at("$defs").entries().count() == 2 * size
+  expect not tree.at("$defs").at("R{size - 1}-Patch").json().contains("login")
 }
 
 test "a record may have many fields, and a variant many cases" {

@@ -10,6 +10,7 @@ const type_names: List<Text> = [
   "A",
   "Input",
   "Output",
+  "Patch",
   "A_Input",
   "A.Input",
   "List",
@@ -41,7 +42,9 @@ pub fn world(seed: u32) -> World {
     view: if at < 2 { :input } else { :output },
   })
 
-  World { declared, roots: roots + schemadoc.all_roots(declared) }
+  wholes = roots + schemadoc.all_roots(declared)
+  patches = wholes.filter(root => root.view == :input).map(root => schemadoc.patch(root.type))
+  World { declared, roots: wholes + patches }
 }
 
 // Returns none if the world expands endlessly, which the package and the model have to agree on.
@@ -150,7 +153,9 @@ fn Maker.description(edit self, subject: Str) -> Text? {
 }
 
 // Most fields are plain, so that many types are shared and many are split only by a reference.
+// For the same to go for patches, some objects have only fields that are optional and nullable.
 fn Maker.fields(edit self, parameters: [Text]) -> List<Field> {
+  is_loose = @rng.below(3) == 0
   List.filled_by(@rng.below(4), n => {
     type = @type(2, parameters)
     var field = match @rng.below(16) {
@@ -162,7 +167,8 @@ fn Maker.fields(edit self, parameters: [Text]) -> List<Field> {
 
     field.description = @description(field.name)
     if @rng.below(8) == 0 { field = field.create_only() }
-    if @rng.below(5) == 0 { field.optional() } else { field }
+    if is_loose { field.type = :nullable(field.type) }
+    if is_loose or @rng.below(5) == 0 { field.optional() } else { field }
   })
 }
 
