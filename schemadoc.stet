@@ -10,10 +10,9 @@ import ./src/declarations
 import ./src/defaults
 import ./src/definitions { Definitions, TypeView }
 import ./src/instances
-import ./src/names { name_of }
 import ./src/ordering
 import ./src/refusals
-import ./src/rules { defines, leaks, views_differ }
+import ./src/rules { defines, leaks, needs_its_name }
 import ./src/schemas
 import ./src/types
 import ./src/views
@@ -48,10 +47,8 @@ pub fn document(declared: [Declaration], roots: [Root]) -> Document fails Refusa
   // The roots' own references resolve. Definitions claims the same of all the others.
   claim if succeeds {
     every root in roots {
-      every type: Type {
-        if root.type.holds(type) {
-          result.definitions.entries.has(TypeView { type, view: root.view })
-        }
+      every next: TypeView {
+        if definitions.refers(root.type, root.view, next) { result.definitions.entries.has(next) }
       }
     }
   }
@@ -74,10 +71,11 @@ pub fn document(declared: [Declaration], roots: [Root]) -> Document fails Refusa
     }
   }
 
-  // Unless a type's views differ, they have one name, which doesn't mention a view.
+  // A name has "-Patch" added only if the patch differs from the input, and "-Input" or "-Output"
+  // only if the output does.
   claim if succeeds {
     every key, definition in result.definitions.entries {
-      definition.name.bytes == name_of(key.type, none) or views_differ(declared, key.type)
+      needs_its_name(declared, key, definition)
     }
   }
 
@@ -104,7 +102,7 @@ fn publish(catalog: Catalog, roots: [Root]) -> Document fails Refusal {
     every declared: List<Declaration> {
       if catalog.is_catalog_of(declared) {
         every key, definition in result.definitions.entries {
-          definition.name.bytes == name_of(key.type, none) or views_differ(declared, key.type)
+          needs_its_name(declared, key, definition)
         }
       }
     }
@@ -115,7 +113,8 @@ fn publish(catalog: Catalog, roots: [Root]) -> Document fails Refusal {
   starts = roots.filter_map(root => definitions.reference_in(root.type, root.view))
   proof instances.targets_are_concrete(catalog)
   bodies = instances.instantiate(catalog, starts.map(start => start.type))
-  proof rules.all_differences_are_declared(catalog, bodies)
+  proof rules.all_differences_are_declared(catalog, bodies, :output)
+  proof rules.all_differences_are_declared(catalog, bodies, :patch)
   defaults.check(bodies)
   Document { definitions: Definitions.new(catalog, bodies, starts), roots: Set.of(roots) }
 }

@@ -10,6 +10,7 @@ import ./references { name_in }
 import ./rules
 import ./schemas { Reading, has_text, property_in }
 import ./types { Type }
+import ./views { View }
 
 // Whether a schema at any depth of the document has a "$ref" that leads nowhere.
 pub spec fn has_broken_reference(document: Tree) -> Bool {

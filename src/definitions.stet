@@ -17,21 +17,31 @@ pub data Definition { name: Text, description: Text?, body: Body }
 pub type Definitions { pub readonly entries: Map<TypeView, Definition> }
   // Every reference resolves.
   claim every key, definition in @entries {
-    every target: Type {
-      if definition.body.holds(target) { @entries.has(TypeView { type: target, view: key.view }) }
+    every next: TypeView {
+      if body_refers(definition.body, key.view, next) { @entries.has(next) }
     }
   }
 
   // No output has a write-only field. An output only refers to outputs, so that holds at any depth.
+  // The same goes for what the other views hide.
   claim every key, definition in @entries { is_fit_for(key.view, definition.body) }
 
   // No field or tag can overwrite another when it's written as a member.
   claim every _, definition in @entries { definition.body.is_unambiguous() }
 
-  // A name is its type's, and never mentions the other view.
+  // A name is its type's, and never mentions another view, except that a patch may have its
+  // input's.
   claim every key, definition in @entries {
     definition.name.bytes == names.name_of(key.type, none)
       or definition.name.bytes == names.name_of(key.type, key.view)
+      or (key.view == :patch and definition.name.bytes == names.name_of(key.type, :input))
+  }
+
+  // A patch with no name of its own has its input's.
+  claim every key, definition in @entries {
+    if key.view == :patch and @entries.get(TypeView { ..key, view: :input }) is some(input) {
+      definition.name.bytes == names.name_of(key.type, :patch) or definition.name == input.name
+    }
   }
 
   // Entries that share a name are of the same type, with the same fields and references.
@@ -43,7 +53,15 @@ pub type Definitions { pub readonly entries: Map<TypeView, Definition> }
 
 // The entry that a type refers to in this view, if it holds a declared type.
 pub fn reference_in(type: Type, view: View) -> TypeView? {
+  claim every next: TypeView { refers(type, view, next) == identical(result, some(next)) }
+
   TypeView { type: try type.target(), view: if type.has_list() { view.of_items() } else { view } }
+}
+
+fn references_in(body: Body, view: View) -> List<TypeView> {
+  claim every next: TypeView { result.has(next) == body_refers(body, view, next) }
+
+  body.fields().filter_map(field => reference_in(field.type, view))
 }
 
 // Defines these views of instances, and all that they refer to. `bodies` comes from `instantiate`.
@@ -61,9 +79,7 @@ pub fn Definitions.new(
 
   claim every key, definition in result.entries { is_described(catalog, key, definition) }
   claim every key, definition in result.entries {
-    definition.name.bytes == names.name_of(key.type, none) or any chain: List<Type> {
-      chain.has(key.type) and splitting.is_justified(chain, bodies, :output)
-    }
+    is_named_for_a_difference(key, definition, bodies)
   }
 
   // Only a patch refers to a patch, so a document with none needn't look for their differences.
@@ -77,11 +93,13 @@ pub fn Definitions.new(
   while waiting.pop() is some(key) {
     invariant every start in starts { entries.has(start) or waiting.has(start) }
     invariant every done, definition in entries {
-      every target: Type {
-        next = TypeView { type: target, view: done.view }
-        if definition.body.holds(target) { entries.has(next) or waiting.has(next) }
+      every next: TypeView {
+        if body_refers(definition.body, done.view, next) { entries.has(next) or waiting.has(next) }
       }
     }
+
+    invariant has_patch or waiting.all(next => next.view != :patch)
+    invariant has_patch or every done, _ in entries { done.view != :patch }
 
     invariant every done, definition in entries {
       bodies.get(done.type) is some(whole) and views.is_view_of(definition.body, whole, done.view)
@@ -93,12 +111,17 @@ pub fn Definitions.new(
 
     if entries.has(key) { continue }
     body = views.in_view(bodies[key.type], key.view)
-    waiting.append(body.fields().filter_map(field => reference_in(field.type, key.view)))
+    waiting.append(references_in(body, key.view))
     entries[key] = Definition {
       name: names.definition_name(key.type, named_view(key, split)),
       description: catalog.declarations[key.type.head()].description,
       body,
     }
+  }
+
+  // The prover finds this by itself, but only after a long search.
+  prove every key, definition in entries { is_named_for_a_difference(key, definition, bodies) } by {
+    suffix_is_justified(key, definition, split, bodies)
   }
 
   proof namesakes_are_alike(catalog, bodies, split, entries)
@@ -114,6 +137,36 @@ fn named_view(key: TypeView, split: Split) -> View? {
   if key.view == :patch and split.patches.has(key.type) { return :patch }
   if not split.outputs.has(key.type) { return none }
   if key.view == :output { :output } else { :input }
+}
+
+// Whether a type, in this view, is written with a reference to this entry.
+pub spec fn refers(type: Type, view: View, next: TypeView) -> Bool {
+  type.holds(next.type) and next.view == view_inside(type, view)
+}
+
+spec fn view_inside(type: Type, view: View) -> View {
+  if view == :patch and type.passes_through_list() { :input } else { view }
+}
+
+spec fn body_refers(body: Body, view: View, next: TypeView) -> Bool {
+  any fields in body.field_lists() {
+    any field in fields { refers(field.type, view, next) }
+  }
+}
+
+spec fn is_named_for_a_difference(
+  key: TypeView,
+  definition: Definition,
+  bodies: Map<Type, Body>,
+) -> Bool {
+  definition.name.bytes == names.name_of(key.type, none) or any chain: List<Type> {
+    chain.has(key.type) and splitting.is_justified(chain, bodies, view_told_apart(key, definition))
+  }
+}
+
+// The view that a name's suffix says is different from the input. "-Input" says that of the output.
+pub spec fn view_told_apart(key: TypeView, definition: Definition) -> View {
+  if definition.name.bytes == names.name_of(key.type, :patch) { :patch } else { :output }
 }
 
 // Whether the definition is a view of an instance of one of the catalog's declarations.
@@ -136,8 +189,16 @@ spec fn follows_split(
   bodies: Map<Type, Body>,
 ) -> Bool {
   definition.name.bytes == names.name_of(key.type, named_view(key, split))
-    and (split.outputs.has(key.type)
-      or (bodies.get(key.type) is some(body) and identical(definition.body, body)))
+    and bodies.get(key.type) is some(body)
+    and (split.sets_apart(key) or identical(definition.body, views.input_of(body)))
+}
+
+spec fn Split.sets_apart(self, key: TypeView) -> Bool {
+  match key.view {
+    :input => false
+    :output => @outputs.has(key.type)
+    :patch => @patches.has(key.type)
+  }
 }
 
 spec fn are_alike(entries: Map<TypeView, Definition>, a: TypeView, b: TypeView) -> Bool {
@@ -145,12 +206,19 @@ spec fn are_alike(entries: Map<TypeView, Definition>, a: TypeView, b: TypeView) 
     and entries.get(a) is some(first)
     and entries.get(b) is some(second)
     and identical(first, second)
-    and every type: Type {
-      if first.body.holds(type) {
-        entries.get(TypeView { type, view: a.view })?.name
-          == entries.get(TypeView { type, view: b.view })?.name
-      }
+    and every fields in first.body.field_lists() {
+      fields.all(field => names_alike(entries, field.type, a.view, b.view))
     }
+}
+
+// Whether a type's reference has the same name in both of these views.
+pub spec fn names_alike(entries: Map<TypeView, Definition>, type: Type, a: View, b: View) -> Bool {
+  every target: Type {
+    if type.holds(target) {
+      entries.get(TypeView { type: target, view: view_inside(type, a) })?.name
+        == entries.get(TypeView { type: target, view: view_inside(type, b) })?.name
+    }
+  }
 }
 
 spec fn is_fit_for(view: View, body: Body) -> Bool {
@@ -166,6 +234,18 @@ spec fn is_fit_for(view: View, body: Body) -> Bool {
   }
 }
 
+proof fn suffix_is_justified(
+  key: TypeView,
+  definition: Definition,
+  split: Split,
+  bodies: Map<Type, Body>,
+) {
+  require definition.name.bytes == names.name_of(key.type, named_view(key, split))
+  require splitting.is_justified(split.outputs.keys(), bodies, :output)
+  require splitting.is_justified(split.patches.keys(), bodies, :patch)
+  claim is_named_for_a_difference(key, definition, bodies)
+}
+
 proof fn namesakes_are_alike(
   catalog: Catalog,
   bodies: Map<Type, Body>,
@@ -173,12 +253,14 @@ proof fn namesakes_are_alike(
   entries: Map<TypeView, Definition>,
 ) {
   require splitting.covers_differences(split.outputs, bodies, :output)
+  require splitting.covers_differences(split.patches, bodies, :patch)
+    or every key, _ in entries { key.view != :patch }
   require every key, definition in entries {
     catalog.is_concrete(key.type)
       and follows_split(key, definition, split, bodies)
       and is_described(catalog, key, definition)
-      and every type: Type {
-        if definition.body.holds(type) { entries.has(TypeView { type, view: key.view }) }
+      and every next: TypeView {
+        if body_refers(definition.body, key.view, next) { entries.has(next) }
       }
   }
 
@@ -191,7 +273,8 @@ proof fn namesakes_are_alike(
   prove every a, _ in entries {
     every b, _ in entries {
       if entries[a].name == entries[b].name {
-        identical(a.type, b.type) and (a.view == b.view or not split.outputs.has(a.type))
+        identical(a.type, b.type)
+          and (a.view == b.view or not (split.sets_apart(a) or split.sets_apart(b)))
       }
     }
   } by {

@@ -7,6 +7,7 @@ import ./catalog { Catalog }
 import ./declarations { Body, Case, Declaration, Field }
 import ./definitions { Definition, TypeView }
 import ./instances
+import ./names { name_of }
 import ./ordering
 import ./splitting
 import ./types { Type }
@@ -49,15 +50,17 @@ spec fn Scope.shows_fields(self, shown: [Field], declared: [Field]) -> Bool {
 }
 
 spec fn Scope.hides(self, field: Field) -> Bool {
-  (@view, field.access) is (:input, :read_only) | (:output, :write_only)
+  (@view, field.access) is (:input | :patch, :read_only) | (:output, :write_only)
+    or (@view == :patch and field.is_create_only)
 }
 
 spec fn Scope.shows_field(self, shown: Field, declared: Field) -> Bool {
-  is_filled_in = @view == :output and declared.presence is :defaulted(_)
-  identical(shown, Field {
-    ..declared,
-    type: declared.type.with_arguments(@parameters, @arguments),
-    presence: if is_filled_in { :required } else { declared.presence },
+  type = declared.type.with_arguments(@parameters, @arguments)
+  identical(shown, match (@view, declared.presence) {
+    (:patch, :required) => Field { ..declared, type: type.as_patch(), presence: :optional }
+    (:patch, _) => Field { ..declared, type: type.as_patch().or_null(), presence: :optional }
+    (:output, :defaulted(_)) => Field { ..declared, type, presence: :required }
+    else => Field { ..declared, type }
   })
 }
 
@@ -76,27 +79,44 @@ spec fn has_write_only_name(shown: [Field], declared: [Field]) -> Bool {
   declared.any(field => field.access == :write_only and shown.any(kept => kept.name == field.name))
 }
 
-// Whether a chain of fields leads from the instance to a field that differs between the views. Each
-// link rests on an earlier one, so a cycle of references isn't a difference.
-pub spec fn views_differ(declared: [Declaration], instance: Type) -> Bool {
+// Whether a name has no suffix, or has one that tells two different views apart.
+pub spec fn needs_its_name(declared: [Declaration], key: TypeView, definition: Definition) -> Bool {
+  definition.name.bytes == name_of(key.type, none)
+    or differs_from_input(declared, key.type, definitions.view_told_apart(key, definition))
+}
+
+// Whether a chain of fields leads from the instance to a field that differs between this view and
+// the input. Each link rests on an earlier one, so a cycle of references isn't a difference.
+pub spec fn differs_from_input(declared: [Declaration], instance: Type, view: View) -> Bool {
   any chain: List<Type> {
-    chain.has(instance) and is_chain_of_differences(declared, chain)
+    chain.has(instance) and is_chain_of_differences(declared, chain, view)
   }
 }
 
-spec fn is_chain_of_differences(declared: [Declaration], chain: [Type]) -> Bool {
+spec fn is_chain_of_differences(declared: [Declaration], chain: [Type], view: View) -> Bool {
   every at, link in chain {
-    declared.any(declaration => is_link(declaration, link, chain[..at]))
+    declared.any(declaration => is_link(declaration, link, chain[..at], view))
   }
 }
 
-spec fn is_link(declaration: Declaration, link: Type, earlier: [Type]) -> Bool {
+spec fn is_link(declaration: Declaration, link: Type, earlier: [Type], view: View) -> Bool {
   link is :named(name, arguments)
     and name == declaration.name
     and declaration.body.field_lists().any(fields => fields.any(field => {
       type = field.type.with_arguments(declaration.parameters, arguments)
-      field.access != :read_write
-        or field.presence is :defaulted(_)
-        or earlier.any(other => type.holds(other))
+      is_difference(Field { ..field, type }, earlier, view)
     }))
+}
+
+spec fn is_difference(field: Field, earlier: [Type], view: View) -> Bool {
+  holds_earlier = earlier.any(other => field.type.holds(other))
+  if view == :patch {
+    field.access != :read_only
+      and (field.is_create_only
+        or field.presence is :required | :defaulted(_)
+        or not identical(field.type.as_patch().or_null(), field.type)
+        or (holds_earlier and not field.type.passes_through_list()))
+  } else {
+    field.access != :read_write or field.presence is :defaulted(_) or holds_earlier
+  }
 }

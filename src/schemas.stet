@@ -23,7 +23,7 @@ pub spec fn says_document(
     and choices.all(choice => roots.any(root => says_root(choice, entries, root, [])))
 }
 
-// A definition that both views share has to be right for each of them.
+// A definition that several views share has to be right for each of them.
 pub spec fn says_entries(by_name: Tree, entries: Map<TypeView, Definition>) -> Bool {
   by_name is :object(_)
     and (every key, definition in entries {
@@ -41,10 +41,16 @@ pub spec fn says_root(
   root: TypeView,
   base: [u8],
 ) -> Bool {
-  is_bare(schema) and Reading { entries, view: root.view, base }.says_type(schema, root.type)
+  type = if root.view == :patch { root.type.as_patch() } else { root.type }
+  is_bare(schema) and Reading { entries, view: root.view, base }.says_type(schema, type)
 }
 
 pub spec data Reading { entries: Map<TypeView, Definition>, view: View, base: List<u8> = [] }
+
+// A patch's lists hold inputs.
+pub spec fn Reading.of_items(self) -> Reading {
+  Reading { ..self, view: if @view == :patch { :input } else { @view } }
+}
 
 pub spec fn Reading.says_definition(self, schema: Tree, definition: Definition) -> Bool {
   is_only_described(schema, definition.description) and match definition.body {
@@ -103,7 +109,7 @@ pub spec fn Reading.says_type(self, schema: Tree, type: Type) -> Bool {
       and has_text(schema, "type", "array")
       and schema.member_named("items") is some(inner)
       and is_bare(inner)
-      and @says_type(inner, item)
+      and @of_items().says_type(inner, item)
     :map(value) => has_only(schema, ["type", "additionalProperties"])
       and has_text(schema, "type", "object")
       and schema.member_named("additionalProperties") is some(inner)

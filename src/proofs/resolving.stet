@@ -17,14 +17,16 @@ pub proof fn document_resolves(
     }
   } by {
     top_is_written(document, entries, roots, path[1])
-    input = Reading { entries, view: :input }
-    reading = if is_written(input, path[1]) { input } else { Reading { entries, view: :output } }
-    path_is_written(reading, document, path, at)
-    schema_resolves(reading, document, path[at])
+    path_is_written(entries, document, path, at)
+    schema_resolves(entries, document, path[at])
   }
 }
 
-spec fn is_written(reading: Reading, schema: Tree) -> Bool {
+spec fn is_written(entries: Map<TypeView, Definition>, schema: Tree) -> Bool {
+  any view: View { is_written_for(Reading { entries, view }, schema) }
+}
+
+spec fn is_written_for(reading: Reading, schema: Tree) -> Bool {
   schema is :bool(_)
     or schemas.has_only(schema, ["const", "type"])
     or (any type: Type { reading.says_type(schema, type) })
@@ -41,28 +43,48 @@ proof fn top_is_written(
   inner: Tree,
 ) {
   require schemas.says_document(document, entries, roots), is_subschema(inner, document)
-  claim is_written(Reading { entries, view: :input }, inner)
-    or is_written(Reading { entries, view: :output }, inner)
+  claim is_written(entries, inner)
+
+  // The prover finds these by itself, but only after a long search.
+  prove every root in roots {
+    if schemas.says_root(inner, entries, root, []) { is_written(entries, inner) }
+  }
+
+  prove every key, definition in entries {
+    if Reading { entries, view: key.view }.says_definition(inner, definition) {
+      is_written(entries, inner)
+    }
+  }
+
+  prove if schemas.has_only(inner, []) { is_written_for(Reading { entries, view: :input }, inner) }
 }
 
-proof fn path_is_written(reading: Reading, document: Tree, path: [Tree], at: Int) {
-  require 1 <= at < path.size, is_path(document, path), is_written(reading, path[1])
-  claim is_written(reading, path[at])
+proof fn path_is_written(
+  entries: Map<TypeView, Definition>,
+  document: Tree,
+  path: [Tree],
+  at: Int,
+) {
+  require 1 <= at < path.size, is_path(document, path), is_written(entries, path[1])
+  claim is_written(entries, path[at])
 
   if at > 1 {
-    path_is_written(reading, document, path, at - 1)
-    subschema_is_written(reading, path[at - 1], path[at])
+    path_is_written(entries, document, path, at - 1)
+    prove every view: View {
+      if is_written_for(Reading { entries, view }, path[at - 1]) { is_written(entries, path[at]) }
+    } by {
+      subschema_is_written(Reading { entries, view }, path[at - 1], path[at])
+    }
   }
 }
 
 proof fn subschema_is_written(reading: Reading, schema: Tree, inner: Tree) {
-  require is_written(reading, schema), is_subschema(inner, schema)
-  claim is_written(reading, inner)
+  require is_written_for(reading, schema), is_subschema(inner, schema)
+  claim is_written_for(reading, inner) or is_written_for(reading.of_items(), inner)
 }
 
-proof fn schema_resolves(reading: Reading, document: Tree, schema: Tree) {
-  require document.member_named("$defs") is some(by_name)
-    and schemas.says_entries(by_name, reading.entries)
-  require reading.base == [], is_written(reading, schema)
+proof fn schema_resolves(entries: Map<TypeView, Definition>, document: Tree, schema: Tree) {
+  require document.member_named("$defs") is some(by_name) and schemas.says_entries(by_name, entries)
+  require is_written(entries, schema)
   claim not dangles(document, schema)
 }

@@ -15,7 +15,7 @@ pub proof fn definitions_are_as_declared(
     every given in declared {
       if key.type.head() == given.name {
         defines(definition, key, given)
-          and (key.view == :input or not leaks(definition.body, given.body))
+          and (key.view != :output or not leaks(definition.body, given.body))
       }
     }
   } by {
@@ -33,7 +33,7 @@ proof fn definition_is_as_declared(
     and ordering.is_same_declaration(given, sorted)
   require key.type.head() == given.name, definitions.comes_from(catalog, key, definition)
   claim defines(definition, key, given)
-  claim key.view == :input or not leaks(definition.body, given.body)
+  claim key.view != :output or not leaks(definition.body, given.body)
 
   if key.type is :named(_, arguments) {
     scope = Scope { parameters: given.parameters, arguments, view: key.view }
@@ -83,16 +83,16 @@ proof fn fields_are_shown(
   claim scope.shows_fields(shown, given)
 }
 
-pub proof fn all_differences_are_declared(catalog: Catalog, bodies: Map<Type, Body>) {
+pub proof fn all_differences_are_declared(catalog: Catalog, bodies: Map<Type, Body>, view: View) {
   require every instance, body in bodies { instances.is_as_declared(catalog, instance, body) }
   claim every declared: List<Declaration> {
     every chain: List<Type> {
-      if catalog.is_catalog_of(declared) and splitting.is_justified(chain, bodies, :output) {
-        every instance in chain { views_differ(declared, instance) }
+      if catalog.is_catalog_of(declared) and splitting.is_justified(chain, bodies, view) {
+        every instance in chain { differs_from_input(declared, instance, view) }
       }
     }
   } by {
-    differences_are_declared(catalog, declared, bodies, chain)
+    differences_are_declared(catalog, declared, bodies, chain, view)
   }
 }
 
@@ -101,20 +101,28 @@ proof fn differences_are_declared(
   declared: [Declaration],
   bodies: Map<Type, Body>,
   chain: List<Type>,
+  view: View,
 ) {
-  require catalog.is_catalog_of(declared), splitting.is_justified(chain, bodies, :output)
+  require catalog.is_catalog_of(declared), splitting.is_justified(chain, bodies, view)
   require every instance, body in bodies { instances.is_as_declared(catalog, instance, body) }
-  claim every instance in chain { views_differ(declared, instance) }
+  claim every instance in chain { differs_from_input(declared, instance, view) }
 
   prove every at, link in chain {
     every given in declared {
-      if link.head() == given.name { is_link(given, link, chain[..at]) }
+      if link.head() == given.name { is_link(given, link, chain[..at], view) }
     }
   } by {
-    link_is_declared(given, catalog.declarations[given.name].body, bodies[link], link, chain[..at])
+    link_is_declared(
+      given,
+      catalog.declarations[given.name].body,
+      bodies[link],
+      link,
+      chain[..at],
+      view,
+    )
   }
 
-  prove is_chain_of_differences(declared, chain)
+  prove is_chain_of_differences(declared, chain, view)
 }
 
 proof fn link_is_declared(
@@ -123,14 +131,16 @@ proof fn link_is_declared(
   whole: Body,
   link: Type,
   earlier: [Type],
+  view: View,
 ) {
   require ordering.is_same_body(given.body, sorted)
   require link is :named(name, arguments)
     and name == given.name
     and instances.is_filled_in(whole, sorted, given.parameters, arguments)
-  require not views.is_like_input(whole, :output) or earlier.any(other => whole.holds(other))
-  claim is_link(given, link, earlier)
+  require not views.is_like_input(whole, view)
+    or earlier.any(other => views.inherits(whole, view, other))
+  claim is_link(given, link, earlier, view)
 
   ordering.sorting_adds_no_field(given.body, sorted)
-  prove is_link(Declaration { ..given, body: sorted }, link, earlier)
+  prove is_link(Declaration { ..given, body: sorted }, link, earlier, view)
 }

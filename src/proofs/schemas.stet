@@ -1,4 +1,4 @@
-// A shared definition is written once, from one of its views. It's right for the other one too,
+// A shared definition is written once, from one of its views. It's right for the others too,
 // since each of their references has the same name.
 
 part of schemas
@@ -39,12 +39,7 @@ pub proof fn one_view_serves_both(by_name: Tree, definitions: Definitions) {
 }
 
 spec fn Reading.names_alike(self, view: View, type: Type) -> Bool {
-  every target: Type {
-    if type.holds(target) {
-      @entries.get(TypeView { type: target, view: @view })?.name
-        == @entries.get(TypeView { type: target, view })?.name
-    }
-  }
+  definitions.names_alike(@entries, type, @view, view)
 }
 
 proof fn definitions_read_alike(
@@ -77,7 +72,7 @@ proof fn types_read_alike(reading: Reading, view: View, schema: Tree, type: Type
 
   match type {
     :list(item) => if schema.member_named("items") is some(inner) {
-      types_read_alike(reading, view, inner, item)
+      types_read_alike(reading.of_items(), Reading { ..reading, view }.of_items().view, inner, item)
     }
     :map(value) => if schema.member_named("additionalProperties") is some(inner) {
       types_read_alike(reading, view, inner, value)
