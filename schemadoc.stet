@@ -206,3 +206,18 @@ pub proof fn outputs_hide_write_only(declared: [Declaration], roots: [Root], typ
     }
   }
 }
+
+// A client that walks the JSON from a patch never meets a read-only field, a create-only one
+// outside a list, or a required one that accepts null though its type doesn't.
+pub proof fn patches_protect_fields(declared: [Declaration], roots: [Root], type: Type) {
+  claim if document(declared, roots) returns published
+      and published.schema_of(patch(type)) returns some(schema) {
+    not clients.patch_allows_too_much(published.tree(), declared, schema, type)
+  } by {
+    published = document(declared, roots)
+    if published.schema_of(patch(type)) is some(schema) {
+      entries = published.definitions.entries
+      clients.patch_allows_only_its_own(published.tree(), declared, entries, schema, type)
+    }
+  }
+}

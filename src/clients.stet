@@ -1,7 +1,7 @@
 // What a client must never find when it walks the JSON. These know nothing of how the package
 // names, shares or writes definitions. Only claims use this.
 
-part proofs/hiding, proofs/resolving
+part proofs/hiding, proofs/patching, proofs/resolving
 
 import json { Tree }
 import ./declarations { Case, Declaration, Field }
@@ -110,5 +110,77 @@ spec fn lists(
         })
       )
     :enumeration(_) | :formatted_text(_) => false
+  }
+}
+
+// A place on a walk from a patch, and whether the way there went into a list.
+spec data Stop { place: Place, is_in_list: Bool }
+
+// Whether a client who starts at this schema of this type's patch can get to a field that it may
+// set or clear, and shouldn't.
+pub spec fn patch_allows_too_much(
+  document: Tree,
+  declared: [Declaration],
+  schema: Tree,
+  type: Type,
+) -> Bool {
+  any walk: List<Stop> {
+    walk.first() == some(Stop { place: Place { schema, type }, is_in_list: false })
+      and is_patch_walk(document, declared, walk)
+      and walk.any(stop => lists_too_much(document, declared, stop))
+  }
+}
+
+spec fn lists_too_much(document: Tree, declared: [Declaration], stop: Stop) -> Bool {
+  declared.any(declaration => any field: Field {
+    any property: Tree {
+      lists(document, stop.place, declaration, field, property)
+        and is_too_much(document, stop, declaration, field, property)
+    }
+  })
+}
+
+spec fn is_too_much(
+  document: Tree,
+  stop: Stop,
+  declaration: Declaration,
+  field: Field,
+  property: Tree,
+) -> Bool {
+  :named(_, arguments) = stop.place.type else return false
+  type = field.type.with_arguments(declaration.parameters, arguments)
+  field.access == :read_only
+    or (field.is_create_only and not stop.is_in_list)
+    or (field.presence is :required
+      and type is not :nullable(_) | :anything
+      and not rejects_null(document, property))
+}
+
+// Whether the schema, or the definition that it refers to, or each of that one's cases, asks for
+// some other JSON type.
+spec fn rejects_null(document: Tree, schema: Tree) -> Bool {
+  if asks_for_a_value(schema) { return true }
+  definition = follow(document, schema) else return false
+  asks_for_a_value(definition)
+    or (schemas.choices_in(definition, "oneOf") is some(choices)
+      and choices.all(choice => asks_for_a_value(choice)))
+}
+
+spec fn asks_for_a_value(schema: Tree) -> Bool {
+  schema.member_named("type") is some(:text(name)) and name != "null"
+}
+
+spec fn is_patch_walk(document: Tree, declared: [Declaration], walk: [Stop]) -> Bool {
+  every at in 1..walk.size { is_patch_step(document, declared, walk[at - 1], walk[at]) }
+}
+
+// A patch may offer null where the declared type doesn't, and the walk then takes the other choice.
+spec fn is_patch_step(document: Tree, declared: [Declaration], from: Stop, to: Stop) -> Bool {
+  if from.place.type is not :nullable(_)
+      and from.place.schema.member_named("anyOf") is some(:list([first, ..])) {
+    to.place == Place { ..from.place, schema: first } and to.is_in_list == from.is_in_list
+  } else {
+    is_step(document, declared, from.place, to.place)
+      and to.is_in_list == (from.is_in_list or from.place.type is :list(_))
   }
 }
