@@ -1,18 +1,20 @@
 # schemadoc
 A Stet package that writes one JSON Schema document (draft 2020-12) from descriptions of records,
-variants and generic types. Each type has an input view, for what callers send, and an output view,
-for what the service sends back. The two share a definition unless they differ.
+variants and generic types. Each type has an input view, for what callers send, an output view, for
+what the service sends back, and a patch view, for changing part of a value. The views share a
+definition unless they differ.
 
 Add it with `stet add PATH local/schemadoc`, where PATH is this folder.
 
 ```stet
-import local/schemadoc { field, input, named, output, read_only, record, write_only }
+import local/schemadoc { field, input, named, output, patch, read_only, record, write_only }
 
 fn main() {
   declared = [
     record("Address", [field("city", :text)]),
     record("User", [
       read_only("id", :integer),
+      field("login", :text).create_only(),
       write_only("password", :text),
       field("role", :text).defaulted(:text("member")),
       field("address", named("Address")).optional(),
@@ -20,13 +22,15 @@ fn main() {
     record("Page", [field("items", :list(:parameter("T")))]).generic(["T"]),
   ]
 
-  roots = [input(named("User")), output(named("Page", [named("User")]))]
+  roots = [input(named("User")), patch(named("User")), output(named("Page", [named("User")]))]
   Console.print(schemadoc.document(declared, roots).json())
 }
 ```
 
-That document defines `Address`, `Page-User-Output`, `User-Input` and `User-Output`. demo/main.stet
-has a variant and a recursive type too. Build it with `stet build demo/main.stet -o tmp/demo`.
+That document defines `Address`, `Address-Patch`, `Page-User-Output`, `User-Input`, `User-Output`
+and `User-Patch`. The patch accepts `{"address": {"city": "Oslo"}, "role": null}`, which changes the
+city and resets the role, and rejects `{"login": "ann"}`. demo/main.stet has a variant and a
+recursive type too. Build it with `stet build demo/main.stet -o tmp/demo`.
 
 ## Describing types
 | Declaration | Its JSON |
@@ -40,17 +44,32 @@ A field's type is `:boolean`, `:integer`, `:number`, `:text`, `:anything`, `:lis
 `:nullable(t)` or `named(name, arguments)`. In a declaration that's `.generic(["T"])`, it can also be
 `:parameter("T")`. `.described(text)` adds a description to a declaration, a case or a field.
 
-| Field | In an input | In an output |
-|-|-|-|
-| `field(name, type)` | Required | Required |
-| `read_only(name, type)` | Not allowed | Required |
-| `write_only(name, type)` | Required | Not allowed |
-| with `.optional()`, where it's allowed | Optional | Optional |
-| with `.defaulted(value)`, where it's allowed | Optional, with that `json.Tree` as its default | Required |
+| Field | In an input | In an output | In a patch |
+|-|-|-|-|
+| `field(name, type)` | Required | Required | Optional |
+| `read_only(name, type)` | Not allowed | Required | Not allowed |
+| `write_only(name, type)` | Required | Not allowed | Optional |
+| with `.optional()`, where it's allowed | Optional | Optional | Optional, and null removes it |
+| with `.defaulted(value)`, where it's allowed | Optional, with that `json.Tree` as its default | Required | Optional, and null resets it |
+| with `.create_only()` | As without it | As without it | Not allowed |
+
+## Patches
+A patch is in the style of JSON Merge Patch, so a field that's left out is unchanged.
+- What a field, a nullable or a map holds is a patch too, to any depth. Null removes a map's key.
+- A required field gains no null, and nor does a type that's already nullable or is `:anything`.
+- A list is replaced whole. Its items, and all that's inside them, are inputs, create-only fields
+  included.
+- A variant's tag member stays required. A new tag replaces the old case, so don't merge their
+  fields.
+
+The document can't know what's stored. A patch that supplies an absent object, or switches to
+another case, may leave out fields that the result needs, and can't supply create-only ones. The
+schema accepts it, so **your service must check the result** of applying a patch.
 
 ## Making the document
-`document(declared, roots)` defines what its roots lead to. A root is `input(type)` or `output(type)`,
-and `all_roots(declared)` gives both for each declaration that isn't generic.
+`document(declared, roots)` defines what its roots lead to. A root is `input(type)`, `output(type)`
+or `patch(type)`. `all_roots(declared)` gives the input and the output of each declaration that
+isn't generic, and no patches.
 
 | Call | What it returns |
 |-|-|
@@ -62,7 +81,9 @@ The document as a whole accepts what *any* root accepts. So check a request or a
 the schema of its own root.
 
 A definition's name lists its type from left to right, and then the view if the type is split, as in
-`Pair-list-User-text-Output`. Adding a root or an unrelated type never renames one.
+`Pair-list-User-text-Output`. A patch that differs from its input has `-Patch` there, as in
+`Page-User-Patch`, and any other uses the input's definition. Adding a root or an unrelated type
+never renames one.
 
 `document` fails with a `Refusal`, which has a `place` and a `reason`, and prints as
 `Payment: two cases have the tag "card"`. It refuses:
@@ -88,14 +109,18 @@ that `.tree()` or `.schema_of()` gives.
   same fields and references, and the one schema that's written is right for both.
 - **An output has no write-only field.** No walk from an output's schema, through references, cases,
   lists, maps and nullables, meets a field that you declared write-only.
+- **A patch protects your fields.** No such walk from a patch's schema meets a read-only field, a
+  create-only field outside a list, or a required field that accepts null though its type doesn't.
 - **Each definition is what you declared.** It has every field that its view doesn't hide, and no
   others, with each parameter replaced by its argument. Fields are required as in the table above,
-  and only an input has defaults. Tags, the tag member, formats and descriptions are kept, and
-  records and cases are closed.
+  and only an input has defaults. A patch adds null just where this page says, and its lists hold
+  inputs. Tags, the tag member, formats and descriptions are kept, and records and cases are closed.
 - **The document's choices are your roots,** each in its own view.
-- **Nothing is split needlessly.** A name has `-Input` or `-Output` added only if a chain of declared
-  fields leads from its type to one that's read-only, write-only or defaulted. An input's
-  name never gets `-Output` added, nor an output's `-Input`.
+- **Nothing is split needlessly.** A name has `-Input` or `-Output` added only if a chain of
+  declared fields leads from its type to one that's read-only, write-only or defaulted. It has
+  `-Patch` added only if a chain, through no list or read-only field, leads to a field that a patch
+  hides or writes differently from an input. A name never gets another view's suffix, except that a
+  patch may get `-Input`. Where a document has both, a patch without `-Patch` has its input's name.
 - **Colliding tags are refused,** and so is a declaration or a field that's declared twice.
 - **Order doesn't matter.** Reordering declarations, fields, cases, tags or roots gives an identical
   document. If one order is accepted, no other is refused.
@@ -107,13 +132,15 @@ The claims are in schemadoc.stet and proved.stet, and on `Definitions` in src/de
 - That `.json()` spells the tree, which is the `json` library's job, and the value of `$schema`.
 - A default's value: that it fits its field, and that it's published as given, with its members sorted.
 - That a generic type is refused exactly when it would expand forever.
-- The other refusals, and that order doesn't change which of several mistakes is reported.
-- That `record`, `write_only`, `.optional()` and the like build what they say.
+- The other refusals, that order doesn't change which of several mistakes is reported, and that a
+  patch root is refused just as an input root is.
+- That asking for patches, or marking fields create-only, renames and changes no input or output.
+- That `record`, `write_only`, `.optional()`, `.create_only()` and the like build what they say.
 - That the document has no unused definition, lists things in sorted order, and gives a split type
   its suffix whatever the roots are.
 
-The tests generate declarations with every kind of type, default and description, and read each
-document back keyword by keyword. They compare the verdicts on endless expansion with a slow model,
-and those on defaults with a small validator. They also go up to 20,000 types, check that the work on
-defaults keeps in step with their size, and give the demo's document to Python's `jsonschema` where
-it's installed.
+The tests generate declarations with every kind of type, mark, default and description, and read
+each view back keyword by keyword. They compare the verdicts on endless expansion with a slow model,
+and those on defaults with a small validator. They also go up to 20,000 types, check that the work
+on defaults keeps in step with their size, and give the demo's document to Python's `jsonschema`
+where it's installed.

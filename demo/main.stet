@@ -1,8 +1,8 @@
 // Prints the schema document of a small shop's API.
 
 import schemadoc {
-  Declaration, case, enumeration, field, formatted_text, input, named, output, read_only, record,
-  variant, write_only,
+  Declaration, case, enumeration, field, formatted_text, input, named, output, patch, read_only,
+  record, variant, write_only,
 }
 
 fn shop_types() -> List<Declaration> {
@@ -15,7 +15,7 @@ fn shop_types() -> List<Declaration> {
     // These have fields that differ, so each has an input and an output version.
     record("Customer", [
       read_only("id", :integer),
-      field("email", named("Email")),
+      field("email", named("Email")).create_only(),
       write_only("password", :text),
       field("plan", named("Plan")).defaulted(:text("free")),
       field("address", :nullable(named("Address"))),
@@ -41,6 +41,7 @@ fn shop_types() -> List<Declaration> {
 fn main() {
   published = schemadoc.document(shop_types(), [
     input(named("Customer")),
+    patch(named("Customer")),
     output(named("Page", [named("Customer")])),
     output(named("Page", [named("Address")])),
   ])

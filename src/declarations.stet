@@ -43,7 +43,7 @@ pub fn Case.described(take self, description: Str) -> Case { Case { ..self, desc
 
 pub fn Field.described(take self, description: Str) -> Field { Field { ..self, description } }
 
-// The field may be missing, in either view.
+// The field may be missing from an input or an output, and a patch may remove it.
 pub fn Field.optional(take self) -> Field { Field { ..self, presence: :optional } }
 
 // A caller may leave the field out. The service then fills in this value, so an output always has

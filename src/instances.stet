@@ -5,7 +5,7 @@ import ./catalog { Catalog }
 import ./declarations { Body, Declaration, Field, is_well_formed }
 import ./types { Type }
 
-// Returns the body of each of these instances, and of every instance that they lead to in either
+// Returns the body of each of these instances, and of every instance that they lead to in any
 // view. There are finitely many, since a Catalog refuses endless expansion.
 pub fn instantiate(catalog: Catalog, starts: [Type]) -> Map<Type, Body> {
   proved require every start in starts { catalog.is_concrete(start) }

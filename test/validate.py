@@ -62,5 +62,21 @@ class Shop(unittest.TestCase):
         for wrong in [{"kind": "cash", "number": "1"}, {"kind": "card"}, {"kind": "iou"}, {}]:
             self.assertFalse(accepts("Payment-Input", wrong))
 
+    def test_a_patch_changes_part_of_a_value(self):
+        for change in [{}, {"address": {"postcode": None}}, {"plan": None, "wallet": None}]:
+            self.assertTrue(accepts("Customer-Patch", change))
+
+    def test_a_patch_protects_fields(self):
+        hidden = [{"id": 1}, {"email": "ann@example.com"}]
+        for wrong in hidden + [{"password": None}, {"address": {"city": None}}]:
+            self.assertFalse(accepts("Customer-Patch", wrong))
+
+    def test_a_patch_replaces_a_list_with_whole_inputs(self):
+        def with_method(payment):
+            return {"wallet": {"fallback": {"methods": [payment]}}}
+
+        self.assertTrue(accepts("Customer-Patch", with_method({"kind": "card", "number": "1"})))
+        self.assertFalse(accepts("Customer-Patch", with_method({"kind": "card"})))
+
 
 unittest.main()
