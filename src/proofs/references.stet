@@ -12,6 +12,8 @@ proof fn token_reads_back(name: [u8]) {
     // The first pass makes one or two bytes of the name's first byte, and the second reads each.
     replaces_first(name, '~', "~0")
     replaces_first(once, '/', "~1")
+
+    // Only a "~" has a second byte for it to read.
     if name[0] == '~' { replaces_first(once[1..], '/', "~1") }
   }
 }

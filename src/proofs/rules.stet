@@ -141,6 +141,7 @@ proof fn link_is_declared(
     or earlier.any(other => views.inherits(whole, view, other))
   claim is_link(given, link, earlier, view)
 
+  // The field that differs is in the sorted body, so it's among those that the author gave.
   ordering.sorting_adds_no_field(given.body, sorted)
   prove is_link(Declaration { ..given, body: sorted }, link, earlier, view)
 }
