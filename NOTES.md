@@ -1,7 +1,12 @@
 # Notes
 
 ## Open questions about the spec
-None.
+- Should a definition show only its own view of an example? The ticket has each definition hold the
+  example, which is a whole value. That would put a stored password in `User-Output`, and an id in
+  `User-Input`, against rule 3. So each definition leaves out the fields that its view hides (rule
+  11). A patch does too, since it would otherwise show callers a request that rule 7 rejects.
+- Should an input or a patch show a write-only field's value? Today they do, since an input may
+  require the field. So a real secret in an example that's copied from the store is published there.
 
 ## Rules that must always hold
 1. Every reference in my document leads to a definition in it.
@@ -17,6 +22,11 @@ None.
    field can be set.
 8. Asking for patches, or marking fields create-only, never renames or changes an input's or an
    output's definition. A document with no patch in it is what it was before patches, byte for byte.
+9. A wrong example in a type that my roots lead to is refused, however deep its mistake lies.
+10. Examples never add or rename a definition, or change what one accepts. A document without them
+    is what it was before examples, byte for byte.
+11. A definition's example has no field that its view hides, at any depth, and loses nothing else.
+    Inside a list, a patch's example holds inputs.
 
 ## Other rules
 - Only the views of one type share a definition. Two types that happen to look alike keep their own
@@ -27,7 +37,7 @@ None.
 - A write-only field's default is published in the input view, even if it's a secret.
 - A default that can never be filled in is accepted, as when a `Node`'s `next` is a `Node` that
   defaults to `{}`. No finite output then fits `Node-Output`.
-- A formatted text's default may be any string, such as `"banana"` for a `date`.
+- A formatted text's default or example may be any string, such as `"banana"` for a `date`.
 - A read-only field and a write-only one may not share a name.
 - The document's size has no limit. Twenty generics that each pass a `Pair<T, T>` to the next make
   16 MB, and each further one doubles that.
@@ -42,11 +52,16 @@ None.
   no roots.
 - A fragment in the `base` given to `schema_of` is dropped, so `types.json#` means `types.json`.
 - Of `optional` and `defaulted`, the last one called on a field wins.
-- Every declaration is checked, but defaults are checked only in the types that the roots lead to,
-  through the fields of any view.
+- Every declaration is checked, but defaults and examples are checked only in the types that the
+  roots lead to, through the fields of any view.
 - A default has the shape of an input. An integer's is written in digits alone, so 1.0 is refused.
 - A read-only field's default is neither published nor checked.
+- An example is checked whole, even the fields that no root's view shows.
+- What an example gives for an `:anything` is shown in every view, whatever its members are called.
+- A patch's example keeps its nulls, even where sending one would remove a field or a map's key.
+- `"examples"` is the last member of a definition.
 - A generic type is refused if its instances never end, following the fields of all views together,
   even if no root leads to it. An argument that no field holds, as in a typed link, isn't followed.
 - If there are several mistakes, one is reported, and the order of the declarations and of the roots
-  doesn't change which.
+  doesn't change which. A wrong example comes after every other kind, and among those it's the one
+  whose place sorts first.
