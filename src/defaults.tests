@@ -1,3 +1,4 @@
+import json
 import ../schemadoc {
   case, document, enumeration, field, formatted_text, input, named, output, read_only, record,
   variant, write_only,

@@ -1,0 +1,86 @@
+// Judges whether a JSON value is of a type.
+
+import json { Tree }
+import ./declarations { Body, Field }
+import ./types { Type }
+import ./views
+
+// The values of an instance. It's worked out once, and indexed by name, so the time that a value
+// takes to check doesn't depend on how large its type is.
+pub type Shape =
+  | object(Members)
+  | tagged(tag_field: Text, cases: Map<Text, Members>)
+  | one_of(Set<Text>)
+  | any_text
+
+pub data Members { types: Map<Text, Type>, required: List<Text> }
+
+// What a caller may send for each instance.
+pub fn shapes_of(bodies: Map<Type, Body>) -> Map<Type, Shape> {
+  var shapes = Map<Type, Shape>()
+  for instance, body in bodies { shapes[instance] = shape_of(body) }
+  shapes
+}
+
+fn shape_of(body: Body) -> Shape {
+  match body {
+    :record(fields) => :object(members_of(fields))
+    :variant(tag_field, cases) =>
+      :tagged(tag_field, Map.of(cases, case => (case.tag, members_of(case.fields))))
+    :enumeration(tags) => :one_of(Set.of(tags))
+    :formatted_text(_) => :any_text
+  }
+}
+
+fn members_of(fields: [Field]) -> Members {
+  accepted = views.fields_in_view(fields, :input)
+  Members {
+    types: Map.of(accepted, field => (field.name, field.type)),
+    required: accepted.filter(field => field.presence is :required).map(field => field.name),
+  }
+}
+
+// allow(may-not-terminate): each step goes into the value, or takes a `nullable` off the type.
+pub fn fits(shapes: Map<Type, Shape>, value: Tree, type: Type) -> Bool {
+  match type {
+    :boolean => value is :bool(_)
+    :integer => value is :number(number) and is_written_as_integer(number)
+    :number => value is :number(_)
+    :text => value is :text(_)
+    :anything => true
+    :list(inner) => value is :list(items) and items.all(item => fits(shapes, item, inner))
+    :map(inner) =>
+      value is :object(members) and members.values.all(each => fits(shapes, each, inner))
+    :nullable(inner) => value is :null or fits(shapes, value, inner)
+    :named(_, _) => fits_shape(shapes, value, shapes[type])
+    :parameter(_) => panic("an instance has no parameters")
+  }
+}
+
+// JSON Schema counts 1.0 as an integer, but many clients' decoders reject it.
+fn is_written_as_integer(number: json.Number) -> Bool {
+  number.source.trim_prefix("-").bytes.all(byte => byte.is_digit())
+}
+
+fn fits_shape(shapes: Map<Type, Shape>, value: Tree, shape: Shape) -> Bool {
+  match shape {
+    :object(accepted) => fits_object(shapes, value, accepted, none)
+    :tagged(tag_field, cases) => {
+      tag = value.get(tag_field)?.as_text() else return false
+      cases.get(tag) is some(accepted) and fits_object(shapes, value, accepted, tag_field)
+    }
+    :one_of(tags) => value is :text(tag) and tags.has(tag)
+    :any_text => value is :text(_)
+  }
+}
+
+fn fits_object(shapes: Map<Type, Shape>, value: Tree, accepted: Members, tag_field: Str?) -> Bool {
+  :object(members) = value else return false
+  for at, name in members.names {
+    if tag_field == name { continue }
+    type = accepted.types.get(name) else return false
+    if not fits(shapes, members.values[at], type) { return false }
+  }
+
+  accepted.required.all(name => value.get(name) is not none)
+}
