@@ -9,6 +9,7 @@ import ./src/clients { has_broken_reference }
 import ./src/declarations
 import ./src/defaults
 import ./src/definitions { Definitions, TypeView }
+import ./src/examples
 import ./src/instances
 import ./src/ordering
 import ./src/refusals
@@ -33,7 +34,7 @@ pub type Reason = refusals.Reason
 pub type Document { definitions: Definitions, roots: Set<Root> }
 
 // Returns the document that describes these roots, and all that they refer to. Every declaration is
-// checked even if no root leads to it, apart from its defaults.
+// checked even if no root leads to it, apart from its defaults and its example.
 pub fn document(declared: [Declaration], roots: [Root]) -> Document fails Refusal {
   claim if any each in declared { tags_collide(each.body) } { fails }
   claim if succeeds {
@@ -116,6 +117,7 @@ fn publish(catalog: Catalog, roots: [Root]) -> Document fails Refusal {
   proof rules.all_differences_are_declared(catalog, bodies, :output)
   proof rules.all_differences_are_declared(catalog, bodies, :patch)
   defaults.check(bodies)
+  examples.check(catalog, bodies)
   Document { definitions: Definitions.new(catalog, bodies, starts), roots: Set.of(roots) }
 }
 

@@ -8,6 +8,7 @@ pub data Declaration {
   body: Body,
   parameters: List<Text> = [],
   description: Text? = none,
+  example: json.Tree? = none,
 }
 
 pub type Body =
@@ -37,6 +38,12 @@ pub fn Declaration.generic(take self, take parameters: List<Text>) -> Declaratio
 
 pub fn Declaration.described(take self, description: Str) -> Declaration {
   Declaration { ..self, description }
+}
+
+// Gives the type an example, in place of any that it had. It's a whole value, with the fields of
+// every view. Each definition shows it without those that its own view hides.
+pub fn Declaration.with_example(take self, take example: json.Tree) -> Declaration {
+  Declaration { ..self, example }
 }
 
 pub fn Case.described(take self, description: Str) -> Case { Case { ..self, description } }

@@ -9,7 +9,7 @@ import ./views
 
 // This takes instances and not declarations, since a default may suit Box<text> and not Box<User>.
 pub fn check(bodies: Map<Type, Body>) fails Refusal {
-  shapes = shapes_of(bodies)
+  shapes = shapes_of(bodies, :sent)
   var places = List<Text>()
   for instance, body in bodies {
     match body {

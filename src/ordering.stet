@@ -58,6 +58,7 @@ pub spec fn is_same_declaration(a: Declaration, b: Declaration) -> Bool {
   a.name == b.name
     and a.parameters == b.parameters
     and a.description == b.description
+    and identical(a.example, b.example)
     and is_same_body(a.body, b.body)
 }
 

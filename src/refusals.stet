@@ -19,6 +19,7 @@ pub type Reason =
   | wrong_argument_count(name: Text, expected: Int, given: Int)
   | endless_expansion
   | invalid_default
+  | invalid_example
 
 pub Refusal is Shown {
   fn text(self) -> Text { "{@place}: {explain(@reason)}" }
@@ -39,5 +40,6 @@ fn explain(reason: Reason) -> Text {
     :endless_expansion =>
       "it refers to itself with ever larger arguments, so its instances never end"
     :invalid_default => "its default isn't a value that a caller could send for it"
+    :invalid_example => "its example isn't a value of its type"
   }
 }

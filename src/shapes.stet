@@ -1,7 +1,7 @@
 // Judges whether a JSON value is of a type.
 
 import json { Tree }
-import ./declarations { Body, Field }
+import ./declarations { Body, Field, Presence }
 import ./types { Type }
 import ./views
 
@@ -15,28 +15,39 @@ pub type Shape =
 
 pub data Members { types: Map<Text, Type>, required: List<Text> }
 
-// What a caller may send for each instance.
-pub fn shapes_of(bodies: Map<Type, Body>) -> Map<Type, Shape> {
+// A value as a caller sends it, or as the service stores it. A whole one has the fields of every
+// view, and its defaults are filled in.
+pub type Form = sent | whole
+
+pub fn shapes_of(bodies: Map<Type, Body>, form: Form) -> Map<Type, Shape> {
   var shapes = Map<Type, Shape>()
-  for instance, body in bodies { shapes[instance] = shape_of(body) }
+  for instance, body in bodies { shapes[instance] = shape_of(body, form) }
   shapes
 }
 
-fn shape_of(body: Body) -> Shape {
+fn shape_of(body: Body, form: Form) -> Shape {
   match body {
-    :record(fields) => :object(members_of(fields))
+    :record(fields) => :object(members_of(fields, form))
     :variant(tag_field, cases) =>
-      :tagged(tag_field, Map.of(cases, case => (case.tag, members_of(case.fields))))
+      :tagged(tag_field, Map.of(cases, case => (case.tag, members_of(case.fields, form))))
     :enumeration(tags) => :one_of(Set.of(tags))
     :formatted_text(_) => :any_text
   }
 }
 
-fn members_of(fields: [Field]) -> Members {
-  accepted = views.fields_in_view(fields, :input)
+fn members_of(fields: [Field], form: Form) -> Members {
+  accepted = if form == :sent { views.fields_in_view(fields, :input) } else { copy fields }
   Members {
     types: Map.of(accepted, field => (field.name, field.type)),
-    required: accepted.filter(field => field.presence is :required).map(field => field.name),
+    required: accepted.filter(field => must_give(form, field.presence)).map(field => field.name),
+  }
+}
+
+fn must_give(form: Form, presence: Presence) -> Bool {
+  match presence {
+    :required => true
+    :optional => false
+    :defaulted(_) => form == :whole
   }
 }
 

@@ -1,0 +1,134 @@
+// Which examples are refused, and what the definitions show of the others.
+
+import json { Tree }
+import schemadoc {
+  Declaration, Root, Type, case, document, enumeration, field, formatted_text, input, named, output,
+  patch, read_only, record, variant, write_only,
+}
+
+fn value(source: Str) -> Tree { Tree.read_json(source) else panic("{source} is JSON") }
+
+fn declared() -> List<Declaration> {
+  [
+    enumeration("Role", ["admin", "member"]).with_example(:text("admin")),
+    formatted_text("Day", "date").with_example(:text("2027-01-08")),
+    record("Address", [
+      field("city", :text),
+      field("zip", :text).optional(),
+      field("country", :text).defaulted(:text("US")),
+    ]).with_example(value(`{"country": "NO", "city": "Oslo"}`)),
+    variant("Delivery", "kind", [
+      case("pickup"),
+      case("post", [field("to", named("Address")), field("days", :integer)]),
+    ])
+      .with_example(
+        value(`{"to": {"zip": "1", "country": "US", "city": "X"}, "kind": "post", "days": 2}`)
+      ),
+    record("Page", [field("items", :list(:parameter("T")))])
+      .with_example(value(`{"items": ["member", "admin"]}`))
+      .generic(["T"]),
+    record("User", [
+      read_only("id", :integer),
+      field("login", :text).create_only(),
+      write_only("pin", :text),
+      field("boss", :nullable(named("User"))).optional(),
+    ]),
+    record("Box", [field("item", :parameter("T"))]).generic(["T"]),
+  ]
+}
+
+fn giving(name: Str, source: Str, earlier: [Declaration]) -> List<Declaration> {
+  earlier.map(each => if each.name == name { each.with_example(value(source)) } else { each })
+}
+
+fn views_of(type: Type) -> List<Root> { [input(type), output(type), patch(type)] }
+
+fn refusal_of(given: [Declaration], roots: [Root]) -> Text? {
+  _ = document(given, roots) catch refusal { return "{refusal}" }
+  none
+}
+
+fn wrong_in(place: Str) -> Text { "{place}: its example isn't a value of its type" }
+
+// Whether the type may have this example, which is the same whichever view is the root.
+fn allows(type: Type, source: Str) -> Bool {
+  given = giving(type.head(), source, declared())
+  refusals = views_of(type).filter_map(root => refusal_of(given, [root]))
+  expect refusals.is_empty() or refusals == List.filled(3, wrong_in("{type}"))
+  refusals.is_empty()
+}
+
+fn may_hold(type: Type, source: Str) -> Bool {
+  allows(named("Box", [type]), "\{\"item\": {source}}")
+}
+
+test "a variant's example has its tag, and that case's fields in full" {
+  expect allows(named("Delivery"), `{"kind": "pickup"}`)
+  expect not allows(
+    named("Delivery"),
+    each(
+      `{}`,
+      "null",
+      `{"kind": "drone"}`,
+      `{"kind": "pickup", "days": 2}`,
+      `{"kind": "post", "days": 2, "to": {"city": "X"}}`,
+      `{"kind": "post", "days": 2.0, "to": {"city": "X", "country": "US"}}`,
+    ),
+  )
+}
+
+test "a record's example has the fields of every view, and no others" {
+  expect allows(named("User"), `{"id": 1, "login": "a", "pin": "0"}`)
+  expect not allows(
+    named("User"),
+    each(
+      `{"login": "a", "pin": "0"}`,
+      `{"id": 1, "pin": "0"}`,
+      `{"id": 1, "login": "a"}`,
+      `{"id": "1", "login": "a", "pin": "0"}`,
+      `{"id": 1, "login": "a", "pin": 0}`,
+      `{"id": 1, "login": "a", "pin": "0", "age": 1}`,
+      `{"id": 1, "login": "a", "pin": "0", "boss": {"id": 2, "login": "b"}}`,
+    ),
+  )
+
+  expect not allows(named("Address"), `{"city": "X", "country": "US", "zip": null}`)
+}
+
+test "what an example holds is otherwise judged as in a default" {
+  expect may_hold(:boolean, "false") and not may_hold(:boolean, "0")
+  expect may_hold(:number, "1.0") and not may_hold(:integer, "1.0")
+  expect may_hold(:nullable(:text), "null") and not may_hold(:text, "null")
+  expect may_hold(:list(:text), `["a"]`) and not may_hold(:list(:text), `["a", 1]`)
+  expect may_hold(:map(:text), `{"a": ""}`) and not may_hold(:map(:text), `{"a": "", "b": 1}`)
+  expect may_hold(named("Day"), `"banana"`) and not may_hold(named("Role"), `"owner"`)
+  expect may_hold(:anything, `[{}, null]`)
+}
+
+test "each instance of a generic is checked by itself" {
+  roots = [named("Role"), Type.text, :integer].map(item => output(named("Page", [item])))
+  expect refusal_of(declared(), roots[..2]) is none
+  expect refusal_of(declared(), roots) == wrong_in("Page<integer>")
+}
+
+test "of the wrong examples that the roots lead to, the place that sorts first is reported" {
+  given = giving("Role", "7", giving("Day", "7", declared()))
+  roots = [input(named("Role")), input(named("Day"))]
+  expect refusal_of(given, each(roots, roots.reversed())) == wrong_in("Day")
+  expect refusal_of(given, [input(named("Address"))]) is none
+}
+
+test "the roots lead through a field that their view hides, but not to an unused argument" {
+  given = giving("Day", "7", declared())
+    + [record("Log", [read_only("days", :list(named("Day")))]), record("Link", []).generic(["T"])]
+
+  expect refusal_of(given, [input(named("Log"))]) == wrong_in("Day")
+  expect refusal_of(given, [input(named("Link", [named("Day")]))]) is none
+}
+
+test "a wrong default is reported before a wrong example" {
+  zone = record("Zone", [field("size", :integer).defaulted(:null)])
+  given = giving("Day", "7", declared()) + [zone]
+  expect refusal_of(given, [input(named("Day")), input(named("Zone"))])
+    == "Zone.size: its default isn't a value that a caller could send for it"
+}
