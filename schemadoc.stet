@@ -9,7 +9,7 @@ import ./src/clients { has_broken_reference }
 import ./src/declarations
 import ./src/defaults
 import ./src/definitions { Definitions, TypeView }
-import ./src/examples
+import ./src/examples { Examples }
 import ./src/instances
 import ./src/ordering
 import ./src/refusals
@@ -117,8 +117,8 @@ fn publish(catalog: Catalog, roots: [Root]) -> Document fails Refusal {
   proof rules.all_differences_are_declared(catalog, bodies, :output)
   proof rules.all_differences_are_declared(catalog, bodies, :patch)
   defaults.check(bodies)
-  examples.check(catalog, bodies)
-  Document { definitions: Definitions.new(catalog, bodies, starts), roots: Set.of(roots) }
+  examples = Examples.new(catalog, bodies)
+  Document { definitions: Definitions.new(catalog, bodies, examples, starts), roots: Set.of(roots) }
 }
 
 // The document as indented JSON.

@@ -1,8 +1,10 @@
 // Decides which definitions a document has, and what each is called. All that's left after this is
 // to write them as JSON.
 
+import json { Tree }
 import ./catalog { Catalog }
 import ./declarations { Body }
+import ./examples { Examples }
 import ./instances
 import ./names
 import ./splitting
@@ -10,7 +12,7 @@ import ./types { Type }
 import ./views { View }
 
 pub data TypeView { type: Type, view: View }
-pub data Definition { name: Text, description: Text?, body: Body }
+pub data Definition { name: Text, description: Text?, body: Body, example: Tree? }
 
 // Each view of an instance has an entry, whose fields refer to entries for the same view, except
 // that a patch's lists refer to inputs. Entries with one name are written as one definition.
@@ -68,6 +70,7 @@ fn references_in(body: Body, view: View) -> List<TypeView> {
 pub fn Definitions.new(
   catalog: Catalog,
   bodies: Map<Type, Body>,
+  examples: Examples,
   starts: [TypeView],
 ) -> Definitions {
   proved require every instance, _ in bodies { catalog.is_concrete(instance) }
@@ -112,10 +115,12 @@ pub fn Definitions.new(
     if entries.has(key) { continue }
     body = views.in_view(bodies[key.type], key.view)
     waiting.append(references_in(body, key.view))
+    named_for = named_view(key, split)
     entries[key] = Definition {
-      name: names.definition_name(key.type, named_view(key, split)),
+      name: names.definition_name(key.type, named_for),
       description: catalog.declarations[key.type.head()].description,
       body,
+      example: examples.in_view(key.type, named_for else :input),
     }
   }
 

@@ -16,8 +16,9 @@ fn names_for(wanted: [View]) -> List<Text> {
   ])
 
   bodies = instances.instantiate(catalog, [named("Team")])
+  examples = Examples.new(catalog, bodies)
   starts = wanted.map(view => TypeView { type: named("Team"), view })
-  Set.of(Definitions.new(catalog, bodies, starts).entries.map((_, each) => each.name))
+  Set.of(Definitions.new(catalog, bodies, examples, starts).entries.map((_, each) => each.name))
     .keys()
     .sorted()
 }

@@ -13,7 +13,7 @@ pub type Shape =
   | one_of(Set<Text>)
   | any_text
 
-pub data Members { types: Map<Text, Type>, required: List<Text> }
+pub data Members { fields: Map<Text, Field>, required: List<Text> }
 
 // A value as a caller sends it, or as the service stores it. A whole one has the fields of every
 // view, and its defaults are filled in.
@@ -38,7 +38,7 @@ fn shape_of(body: Body, form: Form) -> Shape {
 fn members_of(fields: [Field], form: Form) -> Members {
   accepted = if form == :sent { views.fields_in_view(fields, :input) } else { copy fields }
   Members {
-    types: Map.of(accepted, field => (field.name, field.type)),
+    fields: Map.of(accepted, field => (field.name, field)),
     required: accepted.filter(field => must_give(form, field.presence)).map(field => field.name),
   }
 }
@@ -48,6 +48,15 @@ fn must_give(form: Form, presence: Presence) -> Bool {
     :required => true
     :optional => false
     :defaulted(_) => form == :whole
+  }
+}
+
+// A record's members, or those of the case that the value names.
+pub fn Shape.members_for(self, value: Tree) -> read Members? {
+  match self {
+    :object(members) => members
+    :tagged(tag_field, cases) => cases.get(try value.get(tag_field)?.as_text())
+    :one_of(_) | :any_text => none
   }
 }
 
@@ -76,10 +85,8 @@ fn is_written_as_integer(number: json.Number) -> Bool {
 fn fits_shape(shapes: Map<Type, Shape>, value: Tree, shape: Shape) -> Bool {
   match shape {
     :object(accepted) => fits_object(shapes, value, accepted, none)
-    :tagged(tag_field, cases) => {
-      tag = value.get(tag_field)?.as_text() else return false
-      cases.get(tag) is some(accepted) and fits_object(shapes, value, accepted, tag_field)
-    }
+    :tagged(tag_field, _) =>
+      shape.members_for(value) is some(accepted) and fits_object(shapes, value, accepted, tag_field)
     :one_of(tags) => value is :text(tag) and tags.has(tag)
     :any_text => value is :text(_)
   }
@@ -89,8 +96,8 @@ fn fits_object(shapes: Map<Type, Shape>, value: Tree, accepted: Members, tag_fie
   :object(members) = value else return false
   for at, name in members.names {
     if tag_field == name { continue }
-    type = accepted.types.get(name) else return false
-    if not fits(shapes, members.values[at], type) { return false }
+    field = accepted.fields.get(name) else return false
+    if not fits(shapes, members.values[at], field.type) { return false }
   }
 
   accepted.required.all(name => value.get(name) is not none)

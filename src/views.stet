@@ -11,7 +11,7 @@ pub fn View.of_items(self) -> View {
   if self == :patch { :input } else { self }
 }
 
-table shows(view: View, access: Access, is_create_only: Bool) -> Bool {
+pub table shows(view: View, access: Access, is_create_only: Bool) -> Bool {
   :input or :patch | :read_only  | _    => false
   :output          | :write_only | _    => false
   :patch           | _           | true => false

@@ -93,6 +93,7 @@ fn Writer.definition_schema(self, definition: Definition) -> Tree {
     }
   }
 
+  if definition.example is some(example) { put(edit schema, "examples", :list([example])) }
   schema
 }
 

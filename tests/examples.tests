@@ -132,3 +132,95 @@ test "a wrong default is reported before a wrong example" {
   expect refusal_of(given, [input(named("Day")), input(named("Zone"))])
     == "Zone.size: its default isn't a value that a caller could send for it"
 }
+
+fn definitions_of(given: [Declaration], roots: [Root]) -> Tree {
+  document(given, roots).tree().at("$defs").tree()
+}
+
+// Each definition that has examples, and their JSON.
+fn examples_in(given: [Declaration], roots: [Root]) -> List<Text> {
+  definitions_of(given, roots)
+    .root()
+    .entries()
+    .list()
+    .filter_map(each => "{each.name} {(try each.value.get("examples")).json()}")
+}
+
+test "a definition that the views share has the example" {
+  expect definitions_of(declared(), views_of(named("Role")) + views_of(named("Day"))) == value(`
+    {
+      "Day": {"type": "string", "format": "date", "examples": ["2027-01-08"]},
+      "Role": {"type": "string", "enum": ["admin", "member"], "examples": ["admin"]}
+    }
+    `)
+}
+
+test "another example replaces the first, even if that was wrong" {
+  given = giving("Role", `"member"`, giving("Role", `"owner"`, declared()))
+  expect examples_in(given, views_of(named("Role"))) == [`Role ["member"]`]
+}
+
+test "each of a type's definitions has the example, and a root gains nothing" {
+  roots = views_of(named("Address"))
+  expect examples_in(declared(), roots) == [
+    `Address-Input [{"city":"Oslo","country":"NO"}]`,
+    `Address-Output [{"city":"Oslo","country":"NO"}]`,
+    `Address-Patch [{"city":"Oslo","country":"NO"}]`,
+  ]
+
+  expect document(declared(), roots).schema_of(input(named("Address")))?.json()
+    == `{"$ref":"#/$defs/Address-Input"}`
+}
+
+test "a variant's example is beside its cases, and is sorted at every depth" {
+  defined = definitions_of(declared(), [output(named("Delivery"))])
+  delivery = defined.at("Delivery-Output")
+  expect delivery.at("examples").json()
+    == `[{"days":2,"kind":"post","to":{"city":"X","country":"US","zip":"1"}}]`
+  expect not delivery.at("oneOf").json().contains("examples")
+  expect delivery.at("oneOf").item(1).at("properties").at("to").json()
+    == `{"$ref":"#/$defs/Address-Output"}`
+}
+
+test "each instance of a generic has the example" {
+  roots = [named("Role"), Type.text].map(item => output(named("Page", [item])))
+  expect examples_in(declared(), roots) == [
+    `Page-Role [{"items":["member","admin"]}]`,
+    `Page-text [{"items":["member","admin"]}]`,
+    `Role ["admin"]`,
+  ]
+}
+
+test "a definition's example leaves out the fields that its view hides" {
+  ann =
+    `{"pin": "1", "login": "a", "id": 1, "boss": {"id": 2, "login": "b", "pin": "2", "boss": null}}`
+  expect examples_in(giving("User", ann, declared()), views_of(named("User"))) == [
+    `User-Input [{"boss":{"boss":null,"login":"b","pin":"2"},"login":"a","pin":"1"}]`,
+    `User-Output [{"boss":{"boss":null,"id":2,"login":"b"},"id":1,"login":"a"}]`,
+    `User-Patch [{"boss":{"boss":null,"pin":"2"},"pin":"1"}]`,
+  ]
+}
+
+test "in a patch's example, a map holds patches and a list holds inputs" {
+  team = record("Team", [field("all", :list(named("User"))), field("by", :map(named("User")))])
+  both = `{"all": [{"id": 1, "login": "a", "pin": ""}], "by": {"id": {"id": 2, "login": "b", "pin": ""}}}`
+  expect examples_in(declared() + [team.with_example(value(both))], [patch(named("Team"))])
+    == [`Team-Patch [{"all":[{"login":"a","pin":""}],"by":{"id":{"pin":""}}}]`]
+}
+
+test "what a generic's example shows depends on its arguments" {
+  given = giving("Box", `{"item": {"id": 1, "login": "a", "pin": "0"}}`, declared())
+  roots = [named("User"), Type.anything].map(item => output(named("Box", [item])))
+  expect examples_in(given, roots) == [
+    `Box-User-Output [{"item":{"id":1,"login":"a"}}]`,
+    `Box-anything [{"item":{"id":1,"login":"a","pin":"0"}}]`,
+  ]
+}
+
+test "a field is hidden only in the case that marks it" {
+  cases = [case("card", [write_only("code", :text)]), case("gift", [field("code", :text)])]
+  both = `{"items": [{"kind": "card", "code": "1"}, {"kind": "gift", "code": "2"}]}`
+  given = giving("Page", both, declared()) + [variant("Payment", "kind", cases)]
+  expect examples_in(given, [output(named("Page", [named("Payment")]))])
+    == [`Page-Payment-Output [{"items":[{"kind":"card"},{"code":"2","kind":"gift"}]}]`]
+}
