@@ -1,28 +1,10 @@
 // Compares the check on defaults with what the published schema says of the same value.
 
-import json { Tree }
 import random
 import schemadoc { Refusal, field, input, named, record }
 import ./validator { accepts }
-import ./values { Sampler }
+import ./values { Sampler, alter }
 import ./worlds { one_of }
-
-// Drops, adds or replaces one part of a value, at any depth.
-fn alter(edit value: Tree, edit rng: random.Rng, other: Tree) {
-  if rng.below(4) == 0 {
-    value = other
-  } else if edit value is :list(items) and not items.is_empty() {
-    at = rng.below(items.size)
-    alter(edit items[at], edit rng, other)
-  } else if value is :object(members) {
-    name = one_of(edit rng, members.names + ["stamp0", "field1"])
-    var member = value.remove(name) else other
-    alter(edit member, edit rng, other)
-    if rng.below(3) > 0 { _ = value.put(name, member) }
-  } else {
-    value = other
-  }
-}
 
 test "a default is allowed exactly when the input schema of its type accepts it" {
   var allowed = 0, refused = 0

@@ -73,6 +73,15 @@ test "a world with mistakes is refused for the same one in any order" (seed: u32
   expect refusal_of(worlds.shuffled(world, seed)) == refusal_of(world)
 }
 
+test "any other mistake is reported before a wrong example" (seed: u32, mistake: Mistake) {
+  var world = worlds.world(seed), rng = random.new(seed)
+  make(mistake, edit world, edit rng)
+  expected = refusal_of(world)
+  world.declared.push(schemadoc.record("!First", []).with_example(:null))
+  world.roots.push(input(named("!First")))
+  expect refusal_of(world) == expected
+}
+
 test "patch roots are refused as input roots are" (seed: u32, mistake: Mistake?) {
   var world = worlds.world(seed), rng = random.new(seed)
   if mistake is some(made) { make(made, edit world, edit rng) }

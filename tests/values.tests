@@ -1,4 +1,4 @@
-// Makes up values that a caller could send, for use as defaults.
+// Makes up values that a caller could send, for use as defaults, or whole ones for examples.
 
 import json { Tree }
 import random
@@ -6,7 +6,7 @@ import schemadoc { Declaration, Field, Type }
 import ./reader
 import ./worlds { one_of }
 
-pub data Sampler { rng: random.Rng, declared: List<Declaration> }
+pub data Sampler { rng: random.Rng, declared: List<Declaration>, is_whole: Bool = false }
 
 // Returns none if it finds no value within this depth. A parameter has none, since a default has to
 // suit every argument.
@@ -57,10 +57,28 @@ fn Sampler.instance(edit self, name: Str, arguments: [Type], depth: Int) -> Tree
 fn Sampler.object(edit self, fields: [Field], bindings: Map<Text, Type>, depth: Int) -> Tree? {
   var object = json.from_members([])
   for field in fields {
-    if field.access == :read_only { continue }
-    if field.presence is not :required and @rng.below(2) == 0 { continue }
+    if field.access == :read_only and not @is_whole { continue }
+    may_skip = if @is_whole { field.presence is :optional } else { field.presence is not :required }
+    if may_skip and @rng.below(2) == 0 { continue }
     _ = object.put(field.name, try @value(reader.bound(field.type, bindings), depth))
   }
 
   object
+}
+
+// Drops, adds or replaces one part of a value, at any depth.
+pub fn alter(edit value: Tree, edit rng: random.Rng, other: Tree) {
+  if rng.below(4) == 0 {
+    value = other
+  } else if edit value is :list(items) and not items.is_empty() {
+    at = rng.below(items.size)
+    alter(edit items[at], edit rng, other)
+  } else if value is :object(members) {
+    name = one_of(edit rng, members.names + ["stamp0", "field1"])
+    var member = value.remove(name) else other
+    alter(edit member, edit rng, other)
+    if rng.below(3) > 0 { _ = value.put(name, member) }
+  } else {
+    value = other
+  }
 }

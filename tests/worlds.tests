@@ -94,6 +94,19 @@ pub fn unmarked(take original: World) -> World {
   plain
 }
 
+// The same world, with an example for most declarations. A generic one's suits every instance.
+pub fn with_examples(take original: World, seed: u32) -> World {
+  var sampler = Sampler { rng: random.new(seed), declared: original.declared, is_whole: true }
+  var illustrated = original
+  for edit each in illustrated.declared {
+    if sampler.rng.below(5) == 0 { continue }
+    own_parameters = each.parameters.map(name => Type.parameter(name))
+    each.example = sampler.value(named(each.name, own_parameters), 4)
+  }
+
+  illustrated
+}
+
 // This comes last, since a field's default may be a value of any declaration.
 fn add_defaults(edit declared: List<Declaration>, seed: u32) {
   var sampler = Sampler { rng: random.new(~seed), declared }
