@@ -1,5 +1,5 @@
 #!/usr/bin/env python3
-"""Checks that the work on defaults keeps in step with the size of the declarations.
+"""Checks that the work on defaults and examples keeps in step with the size of the declarations.
 
 It reads stet's count of the work, and not a clock, so a busy machine doesn't change the answer.
 """
@@ -8,8 +8,11 @@ import re
 import subprocess
 import sys
 
-BULKS = ["required_fields", "optional_fields", "inner_default", "cases", "case_fields", "tags"]
-SPREADS = ["one_list", "many_fields"]
+BULKS = [
+    "required_fields", "optional_fields", "hidden_fields", "inner_default", "cases", "case_fields",
+    "tags",
+]
+SPREADS = ["one_list", "many_fields", "one_example", "many_examples"]
 SMALL, LARGE = 500, 4000
 
 # Sorting costs a little more than its share. Work that grew with the square would be 64 times.

@@ -1,13 +1,20 @@
-// Large types with many or large defaults. test/work.py checks that the work keeps in step with
-// their size.
+// Large types with many or large defaults or examples. test/work.py checks that the work keeps in
+// step with their size.
 
 import json { Tree }
 import schemadoc { Declaration, Field, case, enumeration, field, named, record, variant }
 
-// What there's a lot of in the type that the defaults are values of.
-type Bulk = required_fields | optional_fields | inner_default | cases | case_fields | tags
+// What there's a lot of in the type that they are values of.
+type Bulk =
+  | required_fields
+  | optional_fields
+  | hidden_fields
+  | inner_default
+  | cases
+  | case_fields
+  | tags
 
-type Spread = one_list | many_fields
+type Spread = one_list | many_fields | one_example | many_examples
 
 // A declaration named Large, and some values of it. Both grow in proportion to `size`.
 fn large(bulk: Bulk, size: Size) -> (Declaration, List<Tree>) {
@@ -20,6 +27,10 @@ fn large(bulk: Bulk, size: Size) -> (Declaration, List<Tree>) {
       (record("Large", fields), [json.from_members(names.map(name => (name[..], Tree.text(""))))])
     :optional_fields =>
       (record("Large", optional), names.map(name => json.from_members([(name, :text(""))])))
+    :hidden_fields => (
+      record("Large", names.map(name => schemadoc.write_only(name, :text))),
+      [json.from_members(names.map(name => (name[..], Tree.text(""))))],
+    )
     :inner_default => (
       record("Large", [field("names", :list(:text)).defaulted(:list(texts))]),
       names.map(_ => json.from_members([])),
@@ -36,18 +47,34 @@ fn large(bulk: Bulk, size: Size) -> (Declaration, List<Tree>) {
   }
 }
 
+// A split record, whose example has this value in this field.
+fn holder(name: Str, held: Field, value: Tree) -> Declaration {
+  record(name, [held, schemadoc.read_only("id", :integer).optional()])
+    .with_example(json.from_members([(held.name, value)]))
+}
+
 fn is_published(bulk: Bulk, spread: Spread, size: Size) -> Bool {
   (declaration, values) = large(bulk, size)
-  fields: List<Field> = match spread {
-    :one_list => [field("all", :list(named("Large"))).defaulted(:list(values))]
-    :many_fields =>
-      List.filled_by(values.size, at => field("field{at}", named("Large")).defaulted(values[at]))
+  (one, all) = (field("one", named("Large")), field("all", :list(named("Large"))))
+
+  // An example has to give the defaulted field.
+  filled = json.from_members([("names", :list([]))])
+  wholes = values.map(value => if bulk == :inner_default { filled } else { value })
+  holders: List<Declaration> = match spread {
+    :one_list => [record("Holder", [all.defaulted(:list(values))])]
+    :many_fields => [
+      record("Holder", List.filled_by(values.size, at => {
+        field("field{at}", named("Large")).defaulted(values[at])
+      })),
+    ]
+    :one_example => [holder("Holder", all, :list(wholes))]
+    :many_examples => List.filled_by(wholes.size, at => holder("{at}Holder", one, wholes[at]))
   }
 
-  declared = [declaration, record("Holder", fields)]
+  declared = holders + [declaration]
   schemadoc.document(declared, schemadoc.all_roots(declared)).json().contains("Holder-Input")
 }
 
-test "each kind of large type takes its defaults" {
+test "each kind of large type takes its defaults and examples" {
   expect is_published(each(Bulk.all), each(Spread.all), 100)
 }

@@ -58,3 +58,24 @@ test "many records may default to one large record of settings" {
   declared = List.filled_by(size, at => record("R{at}", [settings])) + [record("Settings", options)]
   expect document(declared, all_roots(declared)) succeeds
 }
+
+// A chain whose example is as deep as the json library reads, and has this secret at its far end.
+fn chain_ending_in(secret: json.Tree) -> List<schemadoc.Declaration> {
+  var example = json.from_members([("secret", secret)])
+  for _ in 1..10_000 {
+    example = json.from_members([("secret", :text("")), ("next", example)])
+  }
+
+  next = field("next", :nullable(named("Link"))).optional()
+  [record("Link", [next, write_only("secret", :text)]).with_example(example)]
+}
+
+test "a deep example is checked to its end, and its write-only fields stay out of the output" {
+  roots = [output(named("Link"))]
+  written = document(chain_ending_in(:text("")), roots).json()
+  expect written.count(`"next"`) == 10_000 and not written.contains("secret")
+  expect document(chain_ending_in(:null), roots) fails schemadoc.Refusal {
+    place: "Link",
+    reason: :invalid_example,
+  }
+}
