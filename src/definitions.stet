@@ -111,6 +111,11 @@ pub fn Definitions.new(
     invariant every done, definition in entries { follows_split(done, definition, split, bodies) }
     invariant every _, definition in entries { definition.body.is_unambiguous() }
     invariant every done, definition in entries { is_described(catalog, done, definition) }
+    invariant every done, definition in entries {
+      shown_in = named_view(done, split) else :input
+      examples.in_view(done.type, shown_in) returns _
+        and identical(definition.example, examples.in_view(done.type, shown_in))
+    }
 
     if entries.has(key) { continue }
     body = views.in_view(bodies[key.type], key.view)
@@ -267,6 +272,14 @@ proof fn namesakes_are_alike(
       and every next: TypeView {
         if body_refers(definition.body, key.view, next) { entries.has(next) }
       }
+  }
+
+  require every a, first in entries {
+    every b, second in entries {
+      if identical(a.type, b.type) and named_view(a, split) == named_view(b, split) {
+        identical(first.example, second.example)
+      }
+    }
   }
 
   claim every a, _ in entries {

@@ -37,7 +37,7 @@ pub fn Examples.in_view(self, instance: Type, view: View) -> Tree? {
 // allow(may-not-terminate): each step goes into the value, or takes a `nullable` off the type.
 fn shown(shapes: Map<Type, Shape>, value: Tree, type: Type, view: View) -> Tree {
   match type {
-    :boolean | :integer | :number | :text | :anything => value
+    :boolean | :integer | :number | :text | :anything => copy value
     :list(inner) => {
       :list(items) = value else panic("the example was checked")
       :list(items.map(item => shown(shapes, item, inner, view.of_items())))
@@ -45,9 +45,9 @@ fn shown(shapes: Map<Type, Shape>, value: Tree, type: Type, view: View) -> Tree 
     :map(inner) => filter_members(value, (_, member) => shown(shapes, member, inner, view))
     :nullable(inner) => if value is :null { :null } else { shown(shapes, value, inner, view) }
     :named(_, _) => {
-      members = shapes[type].members_for(value) else return value
+      members = shapes[type].members_for(value) else return copy value
       filter_members(value, (name, member) => {
-        field = members.fields.get(name) else return member  // This is a variant's tag.
+        field = members.fields.get(name) else return copy member  // This is a variant's tag.
         if not views.shows(view, field.access, field.is_create_only) { return none }
         shown(shapes, member, field.type, view)
       })

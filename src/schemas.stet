@@ -16,6 +16,7 @@ pub spec fn says_document(
   roots: [TypeView],
 ) -> Bool {
   has_only(document, ["$schema", "anyOf", "not", "$defs"])
+    and has_example(document, none)
     and document.member_named("$defs") is some(by_name)
     and says_entries(by_name, entries)
     and choices_in(document, "anyOf") is some(choices)
@@ -53,7 +54,7 @@ pub spec fn Reading.of_items(self) -> Reading {
 }
 
 pub spec fn Reading.says_definition(self, schema: Tree, definition: Definition) -> Bool {
-  is_only_described(schema, definition.description) and match definition.body {
+  is_annotated(schema, definition.description, definition.example) and match definition.body {
     :record(fields) => @says_object(schema, fields, none)
     :variant(tag_field, cases) => has_only(schema, ["oneOf", "not"])
       and choices_in(schema, "oneOf") is some(choices)
@@ -71,7 +72,7 @@ pub spec fn Reading.says_definition(self, schema: Tree, definition: Definition) 
 }
 
 pub spec fn Reading.says_case(self, schema: Tree, tag_field: Text, case: Case) -> Bool {
-  is_only_described(schema, case.description)
+  is_annotated(schema, case.description, none)
     and @says_object(schema, case.fields, some(tag_field))
     and property_in(schema, tag_field) is some(tag)
     and has_only(tag, ["const"])
@@ -136,6 +137,7 @@ pub spec fn Reading.says_field(self, schema: Tree, field: Field) -> Bool {
     and has_flag(schema, "readOnly", field.access == :read_only)
     and has_flag(schema, "writeOnly", field.access == :write_only)
     and (schema.member_named("default") is not none) == (field.presence is :defaulted(_))
+    and has_example(schema, none)
 }
 
 pub spec fn is_closed_object(schema: Tree) -> Bool {
@@ -174,13 +176,15 @@ pub spec fn has_only(schema: Tree, keywords: [Text]) -> Bool {
 }
 
 pub spec fn is_annotation(name: Str) -> Bool {
-  name is "description" | "readOnly" | "writeOnly" | "default"
+  name is "description" | "readOnly" | "writeOnly" | "default" | "examples"
 }
 
-pub spec fn is_bare(schema: Tree) -> Bool { is_only_described(schema, none) }
+pub spec fn is_bare(schema: Tree) -> Bool { is_annotated(schema, none, none) }
 
-pub spec fn is_only_described(schema: Tree, description: Text?) -> Bool {
+// Whether the schema has these annotations, and no others.
+pub spec fn is_annotated(schema: Tree, description: Text?, example: Tree?) -> Bool {
   has_description(schema, description)
+    and has_example(schema, example)
     and schema.member_named("readOnly") is none
     and schema.member_named("writeOnly") is none
     and schema.member_named("default") is none
@@ -190,6 +194,14 @@ spec fn has_description(schema: Tree, description: Text?) -> Bool {
   match description {
     some(text) => has_text(schema, "description", text)
     none => schema.member_named("description") is none
+  }
+}
+
+spec fn has_example(schema: Tree, example: Tree?) -> Bool {
+  match example {
+    some(value) =>
+      schema.member_named("examples") is some(:list([found])) and identical(found, value)
+    none => schema.member_named("examples") is none
   }
 }
 
