@@ -13,7 +13,7 @@ import ./src/examples { Examples }
 import ./src/instances
 import ./src/ordering
 import ./src/refusals
-import ./src/rules { defines, leaks, needs_its_name }
+import ./src/rules { are_bodies_for, defines, examples_fit, leaks, needs_its_name }
 import ./src/schemas
 import ./src/types
 import ./src/views
@@ -80,6 +80,13 @@ pub fn document(declared: [Declaration], roots: [Root]) -> Document fails Refusa
     }
   }
 
+  // Each example that the roots lead to is a whole value of its type, in each instance.
+  claim if succeeds {
+    any bodies: Map<Type, Body> {
+      are_bodies_for(bodies, declared, roots) and examples_fit(bodies, declared)
+    }
+  }
+
   catalog = Catalog.new(declared)
   published = publish(catalog, ordering.roots_in_order(roots))
   proof rules.definitions_are_as_declared(catalog, declared, published.definitions.entries)
@@ -109,6 +116,16 @@ fn publish(catalog: Catalog, roots: [Root]) -> Document fails Refusal {
     }
   }
 
+  claim if succeeds {
+    every declared: List<Declaration> {
+      if catalog.is_catalog_of(declared) {
+        any found: Map<Type, Body> {
+          are_bodies_for(found, declared, roots) and examples_fit(found, declared)
+        }
+      }
+    }
+  }
+
   catalog.check_roots(roots.map(root => root.type))
 
   starts = roots.filter_map(root => definitions.reference_in(root.type, root.view))
@@ -118,6 +135,12 @@ fn publish(catalog: Catalog, roots: [Root]) -> Document fails Refusal {
   proof rules.all_differences_are_declared(catalog, bodies, :patch)
   defaults.check(bodies)
   examples = Examples.new(catalog, bodies)
+  prove every declared: List<Declaration> {
+    if catalog.is_catalog_of(declared) {
+      are_bodies_for(bodies, declared, roots) and examples_fit(bodies, declared)
+    }
+  }
+
   Document { definitions: Definitions.new(catalog, bodies, examples, starts), roots: Set.of(roots) }
 }
 

@@ -7,6 +7,7 @@ import ./declarations { Body }
 import ./refusals { Refusal }
 import ./shapes { Shape, fits, shapes_of }
 import ./types { Type }
+import ./values { is_whole }
 import ./views { View }
 
 // Each of `wholes` fits its instance, and has its members sorted.
@@ -14,8 +15,16 @@ pub type Examples { shapes: Map<Type, Shape>, wholes: Map<Type, Tree> }
 
 // This goes by instances, since an example may suit Page<text> and not Page<integer>.
 pub fn Examples.new(catalog: Catalog, bodies: Map<Type, Body>) -> Examples fails Refusal {
+  proved require every _, body in bodies { body.is_unambiguous() }
+  claim succeeds == all_fit(catalog, bodies)
+
   var wholes = Map<Type, Tree>()
   for instance, _ in bodies {
+    invariant every other: Type {
+      is_done = bodies.has(other) and not _rest.has(other)
+      identical(wholes.get(other), if is_done { given_for(catalog, other) } else { none })
+    }
+
     if catalog.declarations[instance.head()].example is some(whole) { wholes[instance] = whole }
   }
 
@@ -65,4 +74,14 @@ fn filter_members(object: Tree, change: fn(Str, Tree) -> Tree?) -> Tree {
   }
 
   kept
+}
+
+pub spec fn given_for(catalog: Catalog, instance: Type) -> Tree? {
+  (try catalog.declarations.get(instance.head())).example
+}
+
+pub spec fn all_fit(catalog: Catalog, bodies: Map<Type, Body>) -> Bool {
+  every instance, _ in bodies {
+    if given_for(catalog, instance) is some(whole) { is_whole(bodies, whole, instance) }
+  }
 }

@@ -12,6 +12,7 @@ pub fn instantiate(catalog: Catalog, starts: [Type]) -> Map<Type, Body> {
   claim every instance, _ in result { catalog.is_concrete(instance) }
   claim every instance, body in result { is_as_declared(catalog, instance, body) }
   claim every _, body in result { body.is_unambiguous() }
+  claim starts.all(start => result.has(start)), is_closed(result)
 
   var bodies = Map<Type, Body>(), waiting = copy starts
   while waiting.pop() is some(instance) {
@@ -19,6 +20,12 @@ pub fn instantiate(catalog: Catalog, starts: [Type]) -> Map<Type, Body> {
     invariant every done, _ in bodies { catalog.is_concrete(done) }
     invariant every done, its_body in bodies { is_as_declared(catalog, done, its_body) }
     invariant every _, its_body in bodies { its_body.is_unambiguous() }
+    invariant every start in starts { bodies.has(start) or waiting.has(start) }
+    invariant every _, its_body in bodies {
+      every next: Type {
+        if its_body.holds(next) { bodies.has(next) or waiting.has(next) }
+      }
+    }
 
     if bodies.has(instance) { continue }
     body = body_of(catalog, instance)
@@ -60,6 +67,15 @@ fn substitute(type: Type, parameters: [Text], arguments: [Type]) -> Type {
     :nullable(inner) => :nullable(substitute(inner, parameters, arguments))
     :named(name, inner) => :named(name, inner.map(each => substitute(each, parameters, arguments)))
     :parameter(name) => arguments[parameters.find(name) else panic("a Catalog checks parameters")]
+  }
+}
+
+// Whether each instance that a body holds has a body too.
+pub spec fn is_closed(bodies: Map<Type, Body>) -> Bool {
+  every _, body in bodies {
+    every next: Type {
+      if body.holds(next) { bodies.has(next) }
+    }
   }
 }
 

@@ -11,6 +11,7 @@ import ./names { name_of }
 import ./ordering
 import ./splitting
 import ./types { Type }
+import ./values
 import ./views { View }
 
 // Whether the definition is this view of this instance of the declaration, in any order.
@@ -77,6 +78,39 @@ pub spec fn leaks(shown: Body, declared: Body) -> Bool {
 
 spec fn has_write_only_name(shown: [Field], declared: [Field]) -> Bool {
   declared.any(field => field.access == :write_only and shown.any(kept => kept.name == field.name))
+}
+
+// Whether these are the declared bodies of instances, in any order, and include all that the roots
+// lead to through the fields of any view.
+pub spec fn are_bodies_for(
+  bodies: Map<Type, Body>,
+  declared: [Declaration],
+  roots: [TypeView],
+) -> Bool {
+  (every root in roots {
+    every next: Type {
+      if root.type.holds(next) { bodies.has(next) }
+    }
+  })
+    and instances.is_closed(bodies)
+    and every instance, body in bodies { declared.any(given => is_body_of(body, instance, given)) }
+}
+
+spec fn is_body_of(body: Body, instance: Type, given: Declaration) -> Bool {
+  instance is :named(name, arguments) and name == given.name and any sorted: Body {
+    ordering.is_same_body(given.body, sorted)
+      and instances.is_filled_in(body, sorted, given.parameters, arguments)
+  }
+}
+
+pub spec fn examples_fit(bodies: Map<Type, Body>, declared: [Declaration]) -> Bool {
+  every instance, _ in bodies {
+    every given in declared {
+      if given.name == instance.head() and given.example is some(example) {
+        values.is_whole(bodies, example, instance)
+      }
+    }
+  }
 }
 
 // Whether a name has no suffix, or has one that tells two different views apart.

@@ -3,6 +3,7 @@
 import json { Tree }
 import ./declarations { Body, Field, Presence }
 import ./types { Type }
+import ./values { is_whole, is_whole_object }
 import ./views
 
 // The values of an instance. It's worked out once, and indexed by name, so the time that a value
@@ -20,12 +21,18 @@ pub data Members { fields: Map<Text, Field>, required: List<Text> }
 pub type Form = sent | whole
 
 pub fn shapes_of(bodies: Map<Type, Body>, form: Form) -> Map<Type, Shape> {
+  claim if form == :whole and (every _, body in bodies { body.is_unambiguous() }) {
+    indexes(result, bodies)
+  }
+
   var shapes = Map<Type, Shape>()
   for instance, body in bodies { shapes[instance] = shape_of(body, form) }
   shapes
 }
 
 fn shape_of(body: Body, form: Form) -> Shape {
+  claim if form == :whole and body.is_unambiguous() { result.indexes(body) }
+
   match body {
     :record(fields) => :object(members_of(fields, form))
     :variant(tag_field, cases) =>
@@ -36,6 +43,8 @@ fn shape_of(body: Body, form: Form) -> Shape {
 }
 
 fn members_of(fields: [Field], form: Form) -> Members {
+  claim if form == :whole and fields.all_distinct(field => field.name) { result.indexes(fields) }
+
   accepted = if form == :sent { views.fields_in_view(fields, :input) } else { copy fields }
   Members {
     fields: Map.of(accepted, field => (field.name, field)),
@@ -62,6 +71,10 @@ pub fn Shape.members_for(self, value: Tree) -> read Members? {
 
 // allow(may-not-terminate): each step goes into the value, or takes a `nullable` off the type.
 pub fn fits(shapes: Map<Type, Shape>, value: Tree, type: Type) -> Bool {
+  claim every bodies: Map<Type, Body> {
+    if indexes(shapes, bodies) { result == is_whole(bodies, value, type) }
+  }
+
   match type {
     :boolean => value is :bool(_)
     :integer => value is :number(number) and is_written_as_integer(number)
@@ -72,7 +85,7 @@ pub fn fits(shapes: Map<Type, Shape>, value: Tree, type: Type) -> Bool {
     :map(inner) =>
       value is :object(members) and members.values.all(each => fits(shapes, each, inner))
     :nullable(inner) => value is :null or fits(shapes, value, inner)
-    :named(_, _) => fits_shape(shapes, value, shapes[type])
+    :named(_, _) => fits_instance(shapes, value, type)
     :parameter(_) => panic("an instance has no parameters")
   }
 }
@@ -82,7 +95,14 @@ fn is_written_as_integer(number: json.Number) -> Bool {
   number.source.trim_prefix("-").bytes.all(byte => byte.is_digit())
 }
 
-fn fits_shape(shapes: Map<Type, Shape>, value: Tree, shape: Shape) -> Bool {
+fn fits_instance(shapes: Map<Type, Shape>, value: Tree, instance: Type) -> Bool {
+  claim every bodies: Map<Type, Body> {
+    if indexes(shapes, bodies) and instance is :named(_, _) {
+      result == is_whole(bodies, value, instance)
+    }
+  }
+
+  shape = shapes[instance]
   match shape {
     :object(accepted) => fits_object(shapes, value, accepted, none)
     :tagged(tag_field, _) =>
@@ -93,6 +113,14 @@ fn fits_shape(shapes: Map<Type, Shape>, value: Tree, shape: Shape) -> Bool {
 }
 
 fn fits_object(shapes: Map<Type, Shape>, value: Tree, accepted: Members, tag_field: Str?) -> Bool {
+  claim every bodies: Map<Type, Body> {
+    every fields: List<Field> {
+      if indexes(shapes, bodies) and accepted.indexes(fields) {
+        result == is_whole_object(bodies, value, fields, tag_field)
+      }
+    }
+  }
+
   :object(members) = value else return false
   for at, name in members.names {
     if tag_field == name { continue }
@@ -101,4 +129,31 @@ fn fits_object(shapes: Map<Type, Shape>, value: Tree, accepted: Members, tag_fie
   }
 
   accepted.required.all(name => value.get(name) is not none)
+}
+
+// Whether these are the shapes of the bodies' whole values.
+pub spec fn indexes(shapes: Map<Type, Shape>, bodies: Map<Type, Body>) -> Bool {
+  every instance, shape in shapes { bodies.get(instance) is some(body) and shape.indexes(body) }
+}
+
+spec fn Shape.indexes(self, body: Body) -> Bool {
+  match body {
+    :record(fields) => self is :object(members) and members.indexes(fields)
+    :variant(tag_field, cases) => self is :tagged(member, by_tag)
+      and member == tag_field
+      and (every tag, _ in by_tag { cases.any(case => case.tag == tag) })
+      and cases.all(case => by_tag.get(case.tag) is some(members) and members.indexes(case.fields))
+    :enumeration(tags) => self is :one_of(known)
+      and every tag: Text { known.has(tag) == tags.has(tag) }
+    :formatted_text(_) => self is :any_text
+  }
+}
+
+spec fn Members.indexes(self, fields: [Field]) -> Bool {
+  fields.all(field => identical(@fields.get(field.name), some(field)))
+    and (every name, _ in @fields { fields.any(field => field.name == name) })
+    and every name: Text {
+      @required.has(name)
+        == fields.any(field => field.name == name and field.presence is not :optional)
+    }
 }

@@ -1,0 +1,50 @@
+// What an example has to be, in terms of the instances' bodies. Only claims use this.
+
+import json { Tree }
+import ./declarations { Body, Field }
+import ./schemas { has_text }
+import ./types { Type }
+
+// Whether the value is of this type, with the fields of every view, to any depth.
+pub spec fn is_whole(bodies: Map<Type, Body>, value: Tree, type: Type) -> Bool {
+  match type {
+    :boolean => value is :bool(_)
+    :integer => value is :number(number) and is_in_digits(number.source)
+    :number => value is :number(_)
+    :text => value is :text(_)
+    :anything => true
+    :list(inner) => value is :list(items) and every item in items { is_whole(bodies, item, inner) }
+    :map(inner) => value is :object(members)
+      and every member in members.values { is_whole(bodies, member, inner) }
+    :nullable(inner) => value is :null or is_whole(bodies, value, inner)
+    :named(_, _) => bodies.get(type) is some(body) and match body {
+      :record(fields) => is_whole_object(bodies, value, fields, none)
+      :variant(tag_field, cases) => any case in cases {
+        has_text(value, tag_field, case.tag)
+          and is_whole_object(bodies, value, case.fields, some(tag_field))
+      }
+      :enumeration(tags) => value is :text(tag) and tags.has(tag)
+      :formatted_text(_) => value is :text(_)
+    }
+    :parameter(_) => false
+  }
+}
+
+spec fn is_in_digits(number: Str) -> Bool {
+  every at, byte in number.bytes { byte is '0'..='9' or (at == 0 and byte == '-') }
+}
+
+pub spec fn is_whole_object(
+  bodies: Map<Type, Body>,
+  value: Tree,
+  fields: [Field],
+  tag_field: Text?,
+) -> Bool {
+  :object(members) = value else return false
+  fields.all(field => field.presence is :optional or value.member_named(field.name) is not none)
+    and every at, name in members.names {
+      tag_field == name or any field in fields {
+        field.name == name and is_whole(bodies, members.values[at], field.type)
+      }
+    }
+}
