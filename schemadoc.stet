@@ -13,7 +13,9 @@ import ./src/examples { Examples }
 import ./src/instances
 import ./src/ordering
 import ./src/refusals
-import ./src/rules { are_bodies_for, defines, examples_fit, leaks, needs_its_name }
+import ./src/rules {
+  are_bodies_for, defines, examples_are_shown, examples_fit, leaks, needs_its_name,
+}
 import ./src/schemas
 import ./src/types
 import ./src/views
@@ -80,10 +82,13 @@ pub fn document(declared: [Declaration], roots: [Root]) -> Document fails Refusa
     }
   }
 
-  // Each example that the roots lead to is a whole value of its type, in each instance.
+  // Each example that the roots lead to is a whole value of its type, in each instance. Each of
+  // the type's definitions has one, with no field that its view hides, at any depth.
   claim if succeeds {
     any bodies: Map<Type, Body> {
-      are_bodies_for(bodies, declared, roots) and examples_fit(bodies, declared)
+      are_bodies_for(bodies, declared, roots)
+        and examples_fit(bodies, declared)
+        and examples_are_shown(result.definitions.entries, bodies, declared)
     }
   }
 
@@ -120,7 +125,9 @@ fn publish(catalog: Catalog, roots: [Root]) -> Document fails Refusal {
     every declared: List<Declaration> {
       if catalog.is_catalog_of(declared) {
         any found: Map<Type, Body> {
-          are_bodies_for(found, declared, roots) and examples_fit(found, declared)
+          are_bodies_for(found, declared, roots)
+            and examples_fit(found, declared)
+            and examples_are_shown(result.definitions.entries, found, declared)
         }
       }
     }
@@ -135,13 +142,16 @@ fn publish(catalog: Catalog, roots: [Root]) -> Document fails Refusal {
   proof rules.all_differences_are_declared(catalog, bodies, :patch)
   defaults.check(bodies)
   examples = Examples.new(catalog, bodies)
+  defined = Definitions.new(catalog, bodies, examples, starts)
   prove every declared: List<Declaration> {
     if catalog.is_catalog_of(declared) {
-      are_bodies_for(bodies, declared, roots) and examples_fit(bodies, declared)
+      are_bodies_for(bodies, declared, roots)
+        and examples_fit(bodies, declared)
+        and examples_are_shown(defined.entries, bodies, declared)
     }
   }
 
-  Document { definitions: Definitions.new(catalog, bodies, examples, starts), roots: Set.of(roots) }
+  Document { definitions: defined, roots: Set.of(roots) }
 }
 
 // The document as indented JSON.

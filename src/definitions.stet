@@ -9,6 +9,7 @@ import ./instances
 import ./names
 import ./splitting
 import ./types { Type }
+import ./values { has_hidden_field }
 import ./views { View }
 
 pub data TypeView { type: Type, view: View }
@@ -73,8 +74,12 @@ pub fn Definitions.new(
   examples: Examples,
   starts: [TypeView],
 ) -> Definitions {
-  proved require every instance, _ in bodies { catalog.is_concrete(instance) }
+  proved require every instance, _ in bodies {
+    catalog.is_concrete(instance) and instance is :named(_, _)
+  }
+
   proved require every _, body in bodies { body.is_unambiguous() }
+  proved require examples.are_of(catalog, bodies)
   claim every start in starts { result.entries.has(start) }
   claim every key, definition in result.entries {
     bodies.get(key.type) is some(body) and views.is_view_of(definition.body, body, key.view)
@@ -84,6 +89,8 @@ pub fn Definitions.new(
   claim every key, definition in result.entries {
     is_named_for_a_difference(key, definition, bodies)
   }
+
+  claim every key, definition in result.entries { is_illustrated(catalog, bodies, key, definition) }
 
   // Only a patch refers to a patch, so a document with none needn't look for their differences.
   has_patch = starts.any(start => start.view == :patch)
@@ -132,6 +139,14 @@ pub fn Definitions.new(
   // The prover finds this by itself, but only after a long search.
   prove every key, definition in entries { is_named_for_a_difference(key, definition, bodies) } by {
     suffix_is_justified(key, definition, split, bodies)
+  }
+
+  prove every key, definition in entries {
+    if definition.example is some(example) {
+      not has_hidden_field(bodies, example, key.type, key.view)
+    }
+  } by {
+    if definition.example is some(example) { example_suits_each_view(key, example, split, bodies) }
   }
 
   proof namesakes_are_alike(catalog, bodies, split, entries)
@@ -190,6 +205,20 @@ pub spec fn comes_from(catalog: Catalog, key: TypeView, definition: Definition) 
 spec fn is_described(catalog: Catalog, key: TypeView, definition: Definition) -> Bool {
   catalog.declarations.get(key.type.head()) is some(declaration)
     and definition.description == declaration.description
+}
+
+// Whether the definition has an example just if its declaration does, with nothing that it hides.
+pub spec fn is_illustrated(
+  catalog: Catalog,
+  bodies: Map<Type, Body>,
+  key: TypeView,
+  definition: Definition,
+) -> Bool {
+  catalog.declarations.get(key.type.head()) is some(declaration) and match definition.example {
+    some(example) =>
+      declaration.example is not none and not has_hidden_field(bodies, example, key.type, key.view)
+    none => declaration.example is none
+  }
 }
 
 spec fn follows_split(
@@ -254,6 +283,24 @@ proof fn suffix_is_justified(
   require splitting.is_justified(split.outputs.keys(), bodies, :output)
   require splitting.is_justified(split.patches.keys(), bodies, :patch)
   claim is_named_for_a_difference(key, definition, bodies)
+}
+
+proof fn example_suits_each_view(
+  key: TypeView,
+  example: Tree,
+  split: Split,
+  bodies: Map<Type, Body>,
+) {
+  require splitting.covers_differences(split.outputs, bodies, :output)
+  require key.view != :patch or splitting.covers_differences(split.patches, bodies, :patch)
+  require key.type is :named(_, _)
+  require not has_hidden_field(bodies, example, key.type, named_view(key, split) else :input)
+  claim not has_hidden_field(bodies, example, key.type, key.view)
+
+  if has_hidden_field(bodies, example, key.type, key.view) {
+    apart = if key.view == :patch { split.patches } else { split.outputs }
+    values.shared_view_hides_no_more(bodies, apart, example, key.type, key.view)
+  }
 }
 
 proof fn namesakes_are_alike(

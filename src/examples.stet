@@ -5,9 +5,9 @@ import json { Tree }
 import ./catalog { Catalog }
 import ./declarations { Body }
 import ./refusals { Refusal }
-import ./shapes { Shape, fits, shapes_of }
+import ./shapes { Members, Shape, fits, indexes, shapes_of }
 import ./types { Type }
-import ./values { is_whole }
+import ./values { has_hidden_field, is_whole }
 import ./views { View }
 
 // Each of `wholes` fits its instance, and has its members sorted.
@@ -17,6 +17,7 @@ pub type Examples { shapes: Map<Type, Shape>, wholes: Map<Type, Tree> }
 pub fn Examples.new(catalog: Catalog, bodies: Map<Type, Body>) -> Examples fails Refusal {
   proved require every _, body in bodies { body.is_unambiguous() }
   claim succeeds == all_fit(catalog, bodies)
+  claim if succeeds { result.are_of(catalog, bodies) }
 
   var wholes = Map<Type, Tree>()
   for instance, _ in bodies {
@@ -40,47 +41,110 @@ pub fn Examples.new(catalog: Catalog, bodies: Map<Type, Body>) -> Examples fails
 
 // The instance's example, if it has one, without the fields that the view hides at any depth.
 pub fn Examples.in_view(self, instance: Type, view: View) -> Tree? {
+  claim (result is not none) == @wholes.has(instance)
+  claim every bodies: Map<Type, Body> {
+    if indexes(@shapes, bodies) and result is some(example) {
+      not has_hidden_field(bodies, example, instance, view)
+    }
+  }
+
   shown(@shapes, try @wholes.get(instance), instance, view)
 }
 
 // allow(may-not-terminate): each step goes into the value, or takes a `nullable` off the type.
 fn shown(shapes: Map<Type, Shape>, value: Tree, type: Type, view: View) -> Tree {
+  claim is_safe(shapes, result, type, view)
+
   match type {
     :boolean | :integer | :number | :text | :anything => copy value
     :list(inner) => {
       :list(items) = value else panic("the example was checked")
       :list(items.map(item => shown(shapes, item, inner, view.of_items())))
     }
-    :map(inner) => filter_members(value, (_, member) => shown(shapes, member, inner, view))
+    :map(inner) => shown_map(shapes, value, inner, view)
     :nullable(inner) => if value is :null { :null } else { shown(shapes, value, inner, view) }
     :named(_, _) => {
-      members = shapes[type].members_for(value) else return copy value
-      filter_members(value, (name, member) => {
-        field = members.fields.get(name) else return copy member  // This is a variant's tag.
-        if not views.shows(view, field.access, field.is_create_only) { return none }
-        shown(shapes, member, field.type, view)
-      })
+      declared = shapes[type].members_for(value) else return copy value
+      shown_object(shapes, value, declared, view)
     }
     :parameter(_) => panic("an instance has no parameters")
   }
 }
 
-// Replaces each member of an object, or leaves it out if `change` returns none.
-fn filter_members(object: Tree, change: fn(Str, Tree) -> Tree?) -> Tree {
-  :object(members) = object else panic("the example was checked")
+fn shown_map(shapes: Map<Type, Shape>, value: Tree, inner: Type, view: View) -> Tree {
+  claim is_safe(shapes, result, :map(inner), view)
+
+  :object(members) = value else panic("the example was checked")
   var kept = json.from_members([])
-  for at, name in members.names {
-    if change(name, members.values[at]) is some(member) { _ = kept.put(name, member) }
+  for at, key in members.names {
+    invariant kept is :object(done) and done.values.all(each => is_safe(shapes, each, inner, view))
+
+    _ = kept.put(key, shown(shapes, members.values[at], inner, view))
   }
 
   kept
 }
 
-pub spec fn given_for(catalog: Catalog, instance: Type) -> Tree? {
+fn shown_object(shapes: Map<Type, Shape>, value: Tree, declared: Members, view: View) -> Tree {
+  claim has_safe_fields(shapes, result, declared, view), takes_tag_from(result, value, declared)
+
+  :object(members) = value else panic("the example was checked")
+  var kept = json.from_members([])
+  for at, name in members.names {
+    invariant has_safe_fields(shapes, kept, declared, view), takes_tag_from(kept, value, declared)
+
+    member = members.values[at]
+    match declared.fields.get(name) {
+      none => _ = kept.put(name, copy member)  // This is a variant's tag.
+      some(field) => if views.shows(view, field.access, field.is_create_only) {
+        _ = kept.put(name, shown(shapes, member, field.type, view))
+      }
+    }
+  }
+
+  kept
+}
+
+// Whether the view may publish the value.
+spec fn is_safe(shapes: Map<Type, Shape>, value: Tree, type: Type, view: View) -> Bool {
+  every bodies: Map<Type, Body> {
+    if indexes(shapes, bodies) { not has_hidden_field(bodies, value, type, view) }
+  }
+}
+
+spec fn has_safe_fields(
+  shapes: Map<Type, Shape>,
+  object: Tree,
+  declared: Members,
+  view: View,
+) -> Bool {
+  object is :object(members) and every at, name in members.names {
+    if declared.fields.get(name) is some(field) {
+      not views.is_hidden(field, view) and is_safe(shapes, members.values[at], field.type, view)
+    }
+  }
+}
+
+// Whether the members that aren't fields are the whole value's, so that both name the same case.
+spec fn takes_tag_from(object: Tree, whole: Tree, declared: Members) -> Bool {
+  every name: Text {
+    declared.fields.has(name)
+      or object.member_named(name) is none
+      or object.member_named(name) == whole.member_named(name)
+  }
+}
+
+pub spec fn Examples.are_of(self, catalog: Catalog, bodies: Map<Type, Body>) -> Bool {
+  indexes(@shapes, bodies) and every instance, _ in bodies {
+    @wholes.has(instance) == (given_for(catalog, instance) is not none)
+  }
+}
+
+spec fn given_for(catalog: Catalog, instance: Type) -> Tree? {
   (try catalog.declarations.get(instance.head())).example
 }
 
-pub spec fn all_fit(catalog: Catalog, bodies: Map<Type, Body>) -> Bool {
+spec fn all_fit(catalog: Catalog, bodies: Map<Type, Body>) -> Bool {
   every instance, _ in bodies {
     if given_for(catalog, instance) is some(whole) { is_whole(bodies, whole, instance) }
   }

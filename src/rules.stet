@@ -113,6 +113,22 @@ pub spec fn examples_fit(bodies: Map<Type, Body>, declared: [Declaration]) -> Bo
   }
 }
 
+// Whether each definition has an example just if its declaration does, and none has a field that
+// its view hides.
+pub spec fn examples_are_shown(
+  entries: Map<TypeView, Definition>,
+  bodies: Map<Type, Body>,
+  declared: [Declaration],
+) -> Bool {
+  every key, definition in entries {
+    is_given = declared.any(given => given.name == key.type.head() and given.example is not none)
+    bodies.has(key.type) and match definition.example {
+      some(example) => is_given and not values.has_hidden_field(bodies, example, key.type, key.view)
+      none => not is_given
+    }
+  }
+}
+
 // Whether a name has no suffix, or has one that tells two different views apart.
 pub spec fn needs_its_name(declared: [Declaration], key: TypeView, definition: Definition) -> Bool {
   definition.name.bytes == name_of(key.type, none)

@@ -133,7 +133,9 @@ fn fits_object(shapes: Map<Type, Shape>, value: Tree, accepted: Members, tag_fie
 
 // Whether these are the shapes of the bodies' whole values.
 pub spec fn indexes(shapes: Map<Type, Shape>, bodies: Map<Type, Body>) -> Bool {
-  every instance, shape in shapes { bodies.get(instance) is some(body) and shape.indexes(body) }
+  every instance, shape in shapes {
+    bodies.get(instance) is some(body) and body.is_unambiguous() and shape.indexes(body)
+  }
 }
 
 spec fn Shape.indexes(self, body: Body) -> Bool {

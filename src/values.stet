@@ -1,9 +1,13 @@
-// What an example has to be, in terms of the instances' bodies. Only claims use this.
+// What an example has to be, and what a view mustn't show of it. Only claims use this.
+
+part proofs/values
 
 import json { Tree }
 import ./declarations { Body, Field }
 import ./schemas { has_text }
+import ./splitting
 import ./types { Type }
+import ./views { View, is_hidden }
 
 // Whether the value is of this type, with the fields of every view, to any depth.
 pub spec fn is_whole(bodies: Map<Type, Body>, value: Tree, type: Type) -> Bool {
@@ -47,4 +51,39 @@ pub spec fn is_whole_object(
         field.name == name and is_whole(bodies, members.values[at], field.type)
       }
     }
+}
+
+// Whether the value, at any depth, has a member for a field that the view hides.
+pub spec fn has_hidden_field(bodies: Map<Type, Body>, value: Tree, type: Type, view: View) -> Bool {
+  match type {
+    :boolean | :integer | :number | :text | :anything | :parameter(_) => false
+    :list(inner) => value is :list(items) and any item in items {
+      has_hidden_field(bodies, item, inner, if view == :patch { :input } else { view })
+    }
+    :map(inner) => value is :object(members)
+      and any member in members.values { has_hidden_field(bodies, member, inner, view) }
+    :nullable(inner) => value is not :null and has_hidden_field(bodies, value, inner, view)
+    :named(_, _) => bodies.get(type) is some(body) and match body {
+      :record(fields) => has_hidden_member(bodies, value, fields, view)
+      :variant(tag_field, cases) => any case in cases {
+        has_text(value, tag_field, case.tag) and has_hidden_member(bodies, value, case.fields, view)
+      }
+      :enumeration(_) | :formatted_text(_) => false
+    }
+  }
+}
+
+pub spec fn has_hidden_member(
+  bodies: Map<Type, Body>,
+  value: Tree,
+  fields: [Field],
+  view: View,
+) -> Bool {
+  value is :object(members) and any at, name in members.names {
+    any field in fields {
+      field.name == name
+        and (is_hidden(field, view)
+          or has_hidden_field(bodies, members.values[at], field.type, view))
+    }
+  }
 }

@@ -139,7 +139,7 @@ pub spec fn are_view_of(shown: [Field], fields: [Field], view: View) -> Bool {
     }
 }
 
-spec fn is_hidden(field: Field, view: View) -> Bool {
+pub spec fn is_hidden(field: Field, view: View) -> Bool {
   match view {
     :input => field.access == :read_only
     :output => field.access == :write_only
