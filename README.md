@@ -66,6 +66,11 @@ The document can't know what's stored. A patch that supplies an absent object, o
 another case, may leave out fields that the result needs, and can't supply create-only ones. The
 schema accepts it, so **your service must check the result** of applying a patch.
 
+Patches have two more limits:
+- Null stores a null in a required nullable field, but removes an optional one.
+- A caller can still discard a create-only value, by removing the object or replacing the list that
+  holds it.
+
 ## Making the document
 `document(declared, roots)` defines what its roots lead to. A root is `input(type)`, `output(type)`
 or `patch(type)`. `all_roots(declared)` gives the input and the output of each declaration that
