@@ -59,6 +59,8 @@
 - An example is checked whole, even the fields that no root's view shows.
 - What an example gives for an `:anything` is shown in every view, whatever its members are called.
 - A patch's example keeps its nulls, even where sending one would remove a field or a map's key.
+- The members of a default or an example are sorted 10,001 levels down, which is deeper than `json`
+  reads.
 - `"examples"` is the last member of a definition.
 - A generic type is refused if its instances never end, following the fields of all views together,
   even if no root leads to it. An argument that no field holds, as in a typed link, isn't followed.

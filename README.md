@@ -7,9 +7,11 @@ definition unless they differ.
 Add it with `stet add PATH local/schemadoc`, where PATH is this folder.
 
 ```stet
+import json
 import local/schemadoc { field, input, named, output, patch, read_only, record, write_only }
 
 fn main() {
+  ann = json.parse(`{"id": 7, "login": "ann", "password": "made-up", "role": "admin"}`).tree()
   declared = [
     record("Address", [field("city", :text)]),
     record("User", [
@@ -18,7 +20,7 @@ fn main() {
       write_only("password", :text),
       field("role", :text).defaulted(:text("member")),
       field("address", named("Address")).optional(),
-    ]),
+    ]).with_example(ann),
     record("Page", [field("items", :list(:parameter("T")))]).generic(["T"]),
   ]
 
@@ -71,6 +73,29 @@ Patches have two more limits:
 - A caller can still discard a create-only value, by removing the object or replacing the list that
   holds it.
 
+## Examples
+`.with_example(value)` gives a declaration one example, as a `json.Tree`, and replaces any that it
+had. Write it once, as a whole value, the way your service stores it:
+- A record has each of its fields, read-only and write-only ones too, and no other member. Only an
+  optional field may be left out, so a defaulted one has to be given.
+- A variant has its tag member, and that case's fields likewise.
+- Whatever it holds is a whole value too. The rest is judged as in a default.
+
+Each of the type's definitions gains `"examples"`, a list that holds the example with its members
+sorted. Fields and roots that refer to the type gain nothing. A definition's example leaves out the
+fields that its view hides, at any depth, so the program above gives:
+
+| Definition | Its `"examples"` |
+|-|-|
+| `User-Input` | `[{"login": "ann", "password": "made-up", "role": "admin"}]` |
+| `User-Output` | `[{"id": 7, "login": "ann", "role": "admin"}]` |
+| `User-Patch` | `[{"password": "made-up", "role": "admin"}]` |
+
+Inputs and patches do show write-only fields, so **replace real secrets** in a value that you copy
+from your store.
+
+Examples are checked in the types that the roots lead to. A generic's has to fit each instance.
+
 ## Making the document
 `document(declared, roots)` defines what its roots lead to. A root is `input(type)`, `output(type)`
 or `patch(type)`. `all_roots(declared)` gives the input and the output of each declaration that
@@ -98,6 +123,7 @@ never renames one.
 - a type's name that's empty, has a hyphen, or is a built-in type's, such as `list`
 - a generic type that would expand forever, such as a `Nest<T>` that holds a `Nest<list<T>>`
 - a default that a caller couldn't send for its field, though a text's format isn't checked
+- an example that isn't a whole value of its type, if there's no other kind of mistake
 
 A write-only field's default is published in its input view, so don't use a secret as one.
 
@@ -120,7 +146,12 @@ that `.tree()` or `.schema_of()` gives.
   others, with each parameter replaced by its argument. Fields are required as in the table above,
   and only an input has defaults. A patch adds null just where this page says, and its lists hold
   inputs. Tags, the tag member, formats and descriptions are kept, and records and cases are closed.
-- **The document's choices are your roots,** each in its own view.
+- **A wrong example is refused,** however deep its mistake lies, in each instance that your roots
+  lead to through the fields of any view.
+- **An example shows no hidden field.** At any depth, an output's example has no write-only field,
+  an input's or a patch's no read-only one, and a patch's no create-only one outside a list. A
+  definition has an example just when its declaration does, and no field, case or root has one.
+ are your roots,** each in its own view.
 - **Nothing is split needlessly.** A name has `-Input` or `-Output` added only if a chain of
   declared fields leads from its type to one that's read-only, write-only or defaulted. It has
   `-Patch` added only if a chain, through no list or read-only field, leads to a field that a patch
@@ -136,6 +167,8 @@ The claims are in schemadoc.stet and proved.stet, and on `Definitions` in src/de
 - That sound declarations get a document at all, with no refusal, panic or endless loop.
 - That `.json()` spells the tree, which is the `json` library's job, and the value of `$schema`.
 - A default's value: that it fits its field, and that it's published as given, with its members sorted.
+- That an example loses nothing but its hidden fields, has its members sorted, and is accepted by
+  its definition. That giving examples changes no other byte of the document.
 - That a generic type is refused exactly when it would expand forever.
 - The other refusals, that order doesn't change which of several mistakes is reported, and that a
   patch root is refused just as an input root is.
@@ -146,6 +179,6 @@ The claims are in schemadoc.stet and proved.stet, and on `Definitions` in src/de
 
 The tests generate declarations with every kind of type, mark, default and description, and read
 each view back keyword by keyword. They compare the verdicts on endless expansion with a slow model,
-and those on defaults with a small validator. They also go up to 20,000 types, check that the work
-on defaults keeps in step with their size, and give the demo's document to Python's `jsonschema`
-where it's installed.
+and those on defaults and examples with a small validator. They also go up to 20,000 types and an
+example 10,000 levels deep, check that the work on defaults and examples keeps in step with their
+size, and give the demo's document to Python's `jsonschema` where it's installed.

@@ -78,5 +78,10 @@ class Shop(unittest.TestCase):
         self.assertTrue(accepts("Customer-Patch", with_method({"kind": "card", "number": "1"})))
         self.assertFalse(accepts("Customer-Patch", with_method({"kind": "card"})))
 
+    def test_each_definition_accepts_its_example(self):
+        for name in ["Customer-Input", "Customer-Output", "Customer-Patch", "Email"]:
+            [example] = DOCUMENT["$defs"][name]["examples"]
+            self.assertTrue(accepts(name, example))
+
 
 unittest.main()
