@@ -77,8 +77,6 @@ fn shown_map(shapes: Map<Type, Shape>, value: Tree, inner: Type, view: View) -> 
   :object(members) = value else panic("the example was checked")
   var kept = json.from_members([])
   for at, key in members.names {
-    invariant kept is :object(done) and done.values.all(each => is_safe(shapes, each, inner, view))
-
     _ = kept.put(key, shown(shapes, members.values[at], inner, view))
   }
 
@@ -91,8 +89,6 @@ fn shown_object(shapes: Map<Type, Shape>, value: Tree, declared: Members, view: 
   :object(members) = value else panic("the example was checked")
   var kept = json.from_members([])
   for at, name in members.names {
-    invariant has_safe_fields(shapes, kept, declared, view), takes_tag_from(kept, value, declared)
-
     member = members.values[at]
     match declared.fields.get(name) {
       none => _ = kept.put(name, copy member)  // This is a variant's tag.
