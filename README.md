@@ -131,35 +131,43 @@ There are no limits on size, and generics can describe a document that's exponen
 they are. So don't pass it declarations from people you don't trust.
 
 ## What's proved
-These hold for every call that returns. They go from your list of declarations to the `json.Tree`
-that `.tree()` or `.schema_of()` gives.
-- **Every reference resolves.** Each `$ref` in a schema, at any depth, names a member of `$defs` once
-  its escapes are undone. With a `base`, it points into the document at that URI, which you have to
-  get right.
-- **Different shapes never share a name.** Two views with one name are of the same type, with the
-  same fields and references, and the one schema that's written is right for both.
-- **An output has no write-only field.** No walk from an output's schema, through references, cases,
-  lists, maps and nullables, meets a field that you declared write-only.
-- **A patch protects your fields.** No such walk from a patch's schema meets a read-only field, a
-  create-only field outside a list, or a required field that accepts null though its type doesn't.
-- **Each definition is what you declared.** It has every field that its view doesn't hide, and no
-  others, with each parameter replaced by its argument. Fields are required as in the table above,
-  and only an input has defaults. A patch adds null just where this page says, and its lists hold
+These hold for every call that returns, from your list of declarations to the `json.Tree` that
+`.tree()` or `.schema_of()` gives. "At any depth" means through references, cases, lists, maps and
+nullables.
+
+The schemas:
+- **Every reference resolves** to a member of `$defs`. If you give a `base`, it's up to you that the
+  document is at that URI.
+- **Different shapes never share a name.** Views with one name are of the same type, and their one
+  definition is right for each of them.
+- **An output has no write-only field,** at any depth.
+- **A patch can't set what it mustn't,** at any depth: a read-only field, a create-only field
+  outside a list, or null in a required field whose type doesn't take null. It can still discard a
+  value, by removing or replacing the object, list or case that holds it.
+- **Each definition is what you declared.** It has just the fields that its view allows, with each
+  parameter replaced by its argument. They're required or optional as in the table of fields, and
+  only an input has defaults. A patch adds null just where this page says, and its lists hold
   inputs. Tags, the tag member, formats and descriptions are kept, and records and cases are closed.
-- **A wrong example is refused,** however deep its mistake lies, in each instance that your roots
-  lead to through the fields of any view.
-- **An example shows no hidden field.** At any depth, an output's example has no write-only field,
-  an input's or a patch's no read-only one, and a patch's no create-only one outside a list. A
-  definition has an example just when its declaration does, and no field, case or root has one.
- are your roots,** each in its own view.
-- **Nothing is split needlessly.** A name has `-Input` or `-Output` added only if a chain of
-  declared fields leads from its type to one that's read-only, write-only or defaulted. It has
-  `-Patch` added only if a chain, through no list or read-only field, leads to a field that a patch
-  hides or writes differently from an input. A name never gets another view's suffix, except that a
-  patch may get `-Input`. Where a document has both, a patch without `-Patch` has its input's name.
+- **The document's choices are your roots,** each in its own view.
+- **A view has its own definition only if it differs from the input,** in its own fields or in a
+  type that they lead to. For an output, that takes a read-only, write-only or defaulted field. For
+  a patch, it takes a field that the patch hides or writes differently, and not one inside a list or
+  a read-only field. Any other patch has its input's name. Apart from that, a name's suffix is
+  always its own view's.
+
+Your declarations:
 - **Colliding tags are refused,** and so is a declaration or a field that's declared twice.
 - **Order doesn't matter.** Reordering declarations, fields, cases, tags or roots gives an identical
-  document. If one order is accepted, no other is refused.
+  document. If one order is accepted, so is every other.
+
+Examples:
+- **An example of the wrong shape is refused,** however deep its mistake lies, in each type or
+  instance of a generic that your roots lead to, even through a hidden field. A text's format isn't
+  checked, so `"banana"` passes as a `date`.
+- **An example shows no field that its view hides,** at any depth. An `:anything` has no declared
+  fields, so every view shows all that you put in one, even a member called `password`.
+- **A definition has an example just when its declaration does,** and no field, case or root has
+  one.
 
 The claims are in schemadoc.stet and proved.stet, and on `Definitions` in src/definitions.stet.
 
@@ -167,8 +175,8 @@ The claims are in schemadoc.stet and proved.stet, and on `Definitions` in src/de
 - That sound declarations get a document at all, with no refusal, panic or endless loop.
 - That `.json()` spells the tree, which is the `json` library's job, and the value of `$schema`.
 - A default's value: that it fits its field, and that it's published as given, with its members sorted.
-- That an example loses nothing but its hidden fields, has its members sorted, and is accepted by
-  its definition. That giving examples changes no other byte of the document.
+- That a published example is the one you gave, less its hidden fields and with its members sorted,
+  and that its definition accepts it. That giving examples changes no other byte of the document.
 - That a generic type is refused exactly when it would expand forever.
 - The other refusals, that order doesn't change which of several mistakes is reported, and that a
   patch root is refused just as an input root is.
