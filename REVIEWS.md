@@ -1,5 +1,40 @@
 # Reviews
 
+## 2027-01-08, at 4db3806
+**No bug found.** The review below is of the same code, so I looked where it didn't.
+
+### What I tried
+All through callers that aren't committed.
+- **Older versions.** 10,000 generated sets of declarations gave the same bytes and refusals as the
+  package did before examples (94911de) and before patches (80854f0), once those were taken out.
+- **References from another file.** For the same sets, I gave each document an `$id`, and had Python's
+  `jsonschema` follow `schema_of` from bases with a query, a fragment or a URN. Names included `..`,
+  `a#b`, `\`, `__proto__` and emoji. Each document met the metaschema, and each definition accepted
+  its example. My own model agreed on some 430,000 values, and on the place of 1,340 refusals.
+- **Other shapes of large input,** at 10,000 and then 40,000: instances of one generic, rings of
+  generics, endless ones, typed links, a hub, a dense graph, repeated roots, and wrong roots or
+  examples. The time kept in step, and the slowest took 5 s to write 396 MB. A generic with 400
+  parameters, and a chain of 400 that each wrap their argument, took under a second.
+- **Other places to call it from.** JavaScript and Wasm builds gave the native build's bytes for 3,000
+  sets. A document made in a `const` matched one made at run time, and 200 tasks could write one
+  document at once. A task took an example nested 9,999 deep.
+
+### For the owner to decide
+These add to the seven below. I saw each one, and the worst is first.
+1. **A map can carry a secret into an output, as an `:anything` can** (gap 2 below). Give `Page<T>` the
+   example `{"items": [{"login": "ann", "password": "hunter2"}]}`, and ask for the outputs of
+   `Page<User>` and `Page<map<text>>`. The first drops the write-only password, and the second shows
+   it. README.md and NOTES.md warn only of `:anything`.
+2. **The whole document accepts a response that leaks a password,** if `User`'s input is a root beside
+   its output. With `User`'s patch as a root it accepts `{}` too. README.md says to check against the
+   root's own schema, but a caller who hands a validator the whole file gets no warning.
+3. **A base's fragment is dropped silently, even when it's a path.** For a document that's embedded at
+   `api.json#/components/types`, `schema_of` gives `api.json#/$defs/User-Input`, which isn't there.
+   NOTES.md gives the rule, and README.md doesn't.
+
+One more is unlikely to matter. An example nested 1,000 deep aborts a Wasm build, and one 3,000 deep a
+JavaScript build, when the stack runs out. Both take 300.
+
 ## 2027-01-08, at 50fea86
 **No bug found.**
 
