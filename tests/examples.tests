@@ -37,13 +37,13 @@ fn declared() -> List<Declaration> {
   ]
 }
 
-fn giving(name: Str, source: Str, earlier: [Declaration]) -> List<Declaration> {
+pub fn giving(name: Str, source: Str, earlier: [Declaration]) -> List<Declaration> {
   earlier.map(each => if each.name == name { each.with_example(value(source)) } else { each })
 }
 
 fn views_of(type: Type) -> List<Root> { [input(type), output(type), patch(type)] }
 
-fn refusal_of(given: [Declaration], roots: [Root]) -> Text? {
+pub fn refusal_of(given: [Declaration], roots: [Root]) -> Text? {
   _ = document(given, roots) catch refusal { return "{refusal}" }
   none
 }
@@ -138,7 +138,7 @@ fn definitions_of(given: [Declaration], roots: [Root]) -> Tree {
 }
 
 // Each definition that has examples, and their JSON.
-fn examples_in(given: [Declaration], roots: [Root]) -> List<Text> {
+pub fn examples_in(given: [Declaration], roots: [Root]) -> List<Text> {
   definitions_of(given, roots)
     .root()
     .entries()
