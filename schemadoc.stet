@@ -14,7 +14,8 @@ import ./src/instances
 import ./src/ordering
 import ./src/refusals
 import ./src/rules {
-  are_bodies_for, defines, examples_are_shown, examples_fit, leaks, needs_its_name,
+  are_bodies_for, defines, examples_are_shown, examples_fit, examples_keep_secrets, leaks,
+  needs_its_name,
 }
 import ./src/schemas
 import ./src/types
@@ -83,12 +84,14 @@ pub fn document(declared: [Declaration], roots: [Root]) -> Document fails Refusa
   }
 
   // Each example that the roots lead to is a whole value of its type, in each instance. Each of
-  // the type's definitions has one, with no field that its view hides, at any depth.
+  // the type's definitions has one, with no field that its view hides, at any depth. An output's
+  // has no field that another instance of its generic marks write-only, either.
   claim if succeeds {
     any bodies: Map<Type, Body> {
       are_bodies_for(bodies, declared, roots)
         and examples_fit(bodies, declared)
         and examples_are_shown(result.definitions.entries, bodies, declared)
+        and examples_keep_secrets(result.definitions.entries, bodies)
     }
   }
 
@@ -128,6 +131,7 @@ fn publish(catalog: Catalog, roots: [Root]) -> Document fails Refusal {
           are_bodies_for(found, declared, roots)
             and examples_fit(found, declared)
             and examples_are_shown(result.definitions.entries, found, declared)
+            and examples_keep_secrets(result.definitions.entries, found)
         }
       }
     }
@@ -148,6 +152,7 @@ fn publish(catalog: Catalog, roots: [Root]) -> Document fails Refusal {
       are_bodies_for(bodies, declared, roots)
         and examples_fit(bodies, declared)
         and examples_are_shown(defined.entries, bodies, declared)
+        and examples_keep_secrets(defined.entries, bodies)
     }
   }
 

@@ -129,6 +129,18 @@ pub spec fn examples_are_shown(
   }
 }
 
+// Whether no output's example has a field that's write-only in any instance of its declaration.
+pub spec fn examples_keep_secrets(
+  entries: Map<TypeView, Definition>,
+  bodies: Map<Type, Body>,
+) -> Bool {
+  every key, definition in entries {
+    if key.view == :output and definition.example is some(example) {
+      values.keeps_secrets(bodies, example, key.type.head())
+    }
+  }
+}
+
 // Whether a name has no suffix, or has one that tells two different views apart.
 pub spec fn needs_its_name(declared: [Declaration], key: TypeView, definition: Definition) -> Bool {
   definition.name.bytes == name_of(key.type, none)

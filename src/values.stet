@@ -73,6 +73,13 @@ pub spec fn has_hidden_field(bodies: Map<Type, Body>, value: Tree, type: Type, v
   }
 }
 
+// Whether the value has no write-only field, whichever instance of this declaration it's read as.
+pub spec fn keeps_secrets(bodies: Map<Type, Body>, value: Tree, name: Str) -> Bool {
+  every instance, _ in bodies {
+    if instance.head() == name { not has_hidden_field(bodies, value, instance, :output) }
+  }
+}
+
 pub spec fn has_hidden_member(
   bodies: Map<Type, Body>,
   value: Tree,
