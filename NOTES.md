@@ -1,12 +1,7 @@
 # Notes
 
 ## Open questions about the spec
-- Should a definition show only its own view of an example? The ticket has each definition hold the
-  example, which is a whole value. That would put a stored password in `User-Output`, and an id in
-  `User-Input`, against rule 3. So each definition leaves out the fields that its view hides (rule
-  11). A patch does too, since it would otherwise show callers a request that rule 7 rejects.
-- Should an input or a patch show a write-only field's value? Today they do, since an input may
-  require the field. So a real secret in an example that's copied from the store is published there.
+None.
 
 ## Rules that must always hold
 1. Every reference in my document leads to a definition in it.
@@ -27,6 +22,8 @@
     is what it was before examples, byte for byte.
 11. A definition's example has no field that its view hides, at any depth, and loses nothing else.
     Inside a list, a patch's example holds inputs.
+12. If any instance that my roots lead to takes a member of an example as write-only, no output's
+    copy of that example shows it.
 
 ## Other rules
 - Only the views of one type share a definition. Two types that happen to look alike keep their own
@@ -57,7 +54,8 @@
 - A default has the shape of an input. An integer's is written in digits alone, so 1.0 is refused.
 - A read-only field's default is neither published nor checked.
 - An example is checked whole, even the fields that no root's view shows.
-- What an example gives for an `:anything` is shown in every view, whatever its members are called.
+- A generic's example is refused for showing a write-only field even if no root is an output, or
+  only a hidden field leads to one of the two instances. The place is the generic's name.
 - A patch's example keeps its nulls, even where sending one would remove a field or a map's key.
 - The members of a default or an example are sorted 10,001 levels down, which is deeper than `json`
   reads.
@@ -65,5 +63,5 @@
 - A generic type is refused if its instances never end, following the fields of all views together,
   even if no root leads to it. An argument that no field holds, as in a typed link, isn't followed.
 - If there are several mistakes, one is reported, and the order of the declarations and of the roots
-  doesn't change which. A wrong example comes after every other kind, and among those it's the one
-  whose place sorts first.
+  doesn't change which. The last kinds are wrong defaults, then wrong examples, and then examples
+  that would show a write-only field. Within each of those, it's the one whose place sorts first.

@@ -95,6 +95,12 @@ Inputs and patches do show write-only fields, so **replace real secrets** in a v
 from your store.
 
 Examples are checked in the types that the roots lead to. A generic's has to fit each instance.
+It's also refused if one instance's output would show a member that another's leaves out as
+write-only, as with `Page<anything>` beside `Page<User>`, whatever the roots' views are.
+
+That only protects a member that one of those instances marks. If `Page<anything>` is the only
+`Page` that the roots lead to, its output shows the whole example, even a `password`. The same goes
+for a map, and for an `:anything` in a type that isn't generic.
 
 ## Making the document
 `document(declared, roots)` defines what its roots lead to. A root is `input(type)`, `output(type)`
@@ -123,7 +129,8 @@ never renames one.
 - a type's name that's empty, has a hyphen, or is a built-in type's, such as `list`
 - a generic type that would expand forever, such as a `Nest<T>` that holds a `Nest<list<T>>`
 - a default that a caller couldn't send for its field, though a text's format isn't checked
-- an example that isn't a whole value of its type, if there's no other kind of mistake
+- an example that isn't a whole value of its type, if there's none of the mistakes above
+- a generic's example that would show a write-only field in an output, if there's no other mistake
 
 A write-only field's default is published in its input view, so don't use a secret as one.
 
@@ -165,7 +172,9 @@ Examples:
   instance of a generic that your roots lead to, even through a hidden field. A text's format isn't
   checked, so `"banana"` passes as a `date`.
 - **An example shows no field that its view hides,** at any depth. An `:anything` has no declared
-  fields, so every view shows all that you put in one, even a member called `password`.
+  fields, so it hides nothing.
+- **An output's example has no write-only field of another instance.** Read it as any instance of
+  its generic that your roots lead to, and it has none at any depth.
 - **A definition has an example just when its declaration does,** and no field, case or root has
   one.
 
@@ -177,6 +186,7 @@ The claims are in schemadoc.stet and proved.stet, and on `Definitions` in src/de
 - A default's value: that it fits its field, and that it's published as given, with its members sorted.
 - That a published example is the one you gave, less its hidden fields and with its members sorted,
   and that its definition accepts it. That giving examples changes no other byte of the document.
+- That an example of the right shape is refused only if it would show a write-only field.
 - That a generic type is refused exactly when it would expand forever.
 - The other refusals, that order doesn't change which of several mistakes is reported, and that a
   patch root is refused just as an input root is.

@@ -9,7 +9,7 @@ import ./instances
 import ./names
 import ./splitting
 import ./types { Type }
-import ./values { has_hidden_field }
+import ./values { has_hidden_field, keeps_secrets }
 import ./views { View }
 
 pub data TypeView { type: Type, view: View }
@@ -119,7 +119,7 @@ pub fn Definitions.new(
     invariant every _, definition in entries { definition.body.is_unambiguous() }
     invariant every done, definition in entries { is_described(catalog, done, definition) }
     invariant every done, definition in entries {
-      shown_in = named_view(done, split) else :input
+      shown_in = named_view(done, split) else :output
       examples.in_view(done.type, shown_in) returns _
         and identical(definition.example, examples.in_view(done.type, shown_in))
     }
@@ -132,7 +132,7 @@ pub fn Definitions.new(
       name: names.definition_name(key.type, named_for),
       description: catalog.declarations[key.type.head()].description,
       body,
-      example: examples.in_view(key.type, named_for else :input),
+      example: examples.in_view(key.type, named_for else :output),
     }
   }
 
@@ -208,6 +208,7 @@ spec fn is_described(catalog: Catalog, key: TypeView, definition: Definition) ->
 }
 
 // Whether the definition has an example just if its declaration does, with nothing that it hides.
+// An output's also has nothing that another instance's hides.
 pub spec fn is_illustrated(
   catalog: Catalog,
   bodies: Map<Type, Body>,
@@ -215,8 +216,9 @@ pub spec fn is_illustrated(
   definition: Definition,
 ) -> Bool {
   catalog.declarations.get(key.type.head()) is some(declaration) and match definition.example {
-    some(example) =>
-      declaration.example is not none and not has_hidden_field(bodies, example, key.type, key.view)
+    some(example) => declaration.example is not none
+      and not has_hidden_field(bodies, example, key.type, key.view)
+      and (key.view != :output or keeps_secrets(bodies, example, key.type.head()))
     none => declaration.example is none
   }
 }
@@ -294,12 +296,15 @@ proof fn example_suits_each_view(
   require splitting.covers_differences(split.outputs, bodies, :output)
   require key.view != :patch or splitting.covers_differences(split.patches, bodies, :patch)
   require key.type is :named(_, _)
-  require not has_hidden_field(bodies, example, key.type, named_view(key, split) else :input)
+  require not has_hidden_field(bodies, example, key.type, named_view(key, split) else :output)
   claim not has_hidden_field(bodies, example, key.type, key.view)
 
   if has_hidden_field(bodies, example, key.type, key.view) {
-    apart = if key.view == :patch { split.patches } else { split.outputs }
-    values.shared_view_hides_no_more(bodies, apart, example, key.type, key.view)
+    if key.view == :patch {
+      values.shared_view_hides_no_more(bodies, split.patches, example, key.type, :patch, :input)
+    }
+
+    values.shared_view_hides_no_more(bodies, split.outputs, example, key.type, :input, :output)
   }
 }
 

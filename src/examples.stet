@@ -7,16 +7,17 @@ import ./declarations { Body }
 import ./refusals { Refusal }
 import ./shapes { Members, Shape, fits, indexes, shapes_of }
 import ./types { Type }
-import ./values { has_hidden_field, is_whole }
+import ./values { has_hidden_field, is_whole, keeps_secrets }
 import ./views { View }
 
-// Each of `wholes` fits its instance, and has its members sorted.
-pub type Examples { shapes: Map<Type, Shape>, wholes: Map<Type, Tree> }
+// Each of `wholes` fits its instance, and has its members sorted. `outputs` goes by the name of the
+// declaration, so all of a generic's instances show the same members.
+pub type Examples { shapes: Map<Type, Shape>, wholes: Map<Type, Tree>, outputs: Map<Text, Tree> }
 
 // This goes by instances, since an example may suit Page<text> and not Page<integer>.
 pub fn Examples.new(catalog: Catalog, bodies: Map<Type, Body>) -> Examples fails Refusal {
   proved require every _, body in bodies { body.is_unambiguous() }
-  claim succeeds == all_fit(catalog, bodies)
+  claim (succeeds or fails Refusal { reason: :leaking_example, .. }) == all_fit(catalog, bodies)
   claim if succeeds { result.are_of(catalog, bodies) }
 
   var wholes = Map<Type, Tree>()
@@ -36,19 +37,50 @@ pub fn Examples.new(catalog: Catalog, bodies: Map<Type, Body>) -> Examples fails
   }
 
   for _, edit whole in wholes { whole.sort() }
-  Examples { shapes, wholes }
+  outputs = outputs_of(shapes, wholes)
+  Examples { shapes, wholes, outputs }
+}
+
+// An output leaves out nothing but write-only fields. So if two instances' outputs differ, one of
+// them shows a member that's a secret in the other.
+fn outputs_of(shapes: Map<Type, Shape>, wholes: Map<Type, Tree>) -> Map<Text, Tree> fails Refusal {
+  claim succeeds or fails Refusal { reason: :leaking_example, .. }
+  claim if succeeds {
+    every instance, _ in wholes { has_safe_output(shapes, result, instance) }
+  }
+
+  var outputs = Map<Text, Tree>(), leaking = List<Text>()
+  for instance, whole in wholes {
+    invariant every done, _ in wholes {
+      _rest.has(done) or not leaking.is_empty() or has_safe_output(shapes, outputs, done)
+    }
+
+    name = instance.head()
+    output = shown(shapes, whole, instance, :output)
+    match outputs.get(name) {
+      none => outputs[name] = output
+      some(earlier) => if output != earlier { leaking.push(name) }
+    }
+  }
+
+  if leaking.min() is some(place) { fail Refusal { place, reason: :leaking_example } }
+  outputs
 }
 
 // The instance's example, if it has one, without the fields that the view hides at any depth.
 pub fn Examples.in_view(self, instance: Type, view: View) -> Tree? {
   claim (result is not none) == @wholes.has(instance)
-  claim every bodies: Map<Type, Body> {
-    if indexes(@shapes, bodies) and result is some(example) {
-      not has_hidden_field(bodies, example, instance, view)
+  claim every catalog: Catalog {
+    every bodies: Map<Type, Body> {
+      if @are_of(catalog, bodies) and bodies.has(instance) and result is some(example) {
+        not has_hidden_field(bodies, example, instance, view)
+          and (view != :output or keeps_secrets(bodies, example, instance.head()))
+      }
     }
   }
 
-  shown(@shapes, try @wholes.get(instance), instance, view)
+  whole = try @wholes.get(instance)
+  if view == :output { @outputs[instance.head()] } else { shown(@shapes, whole, instance, view) }
 }
 
 // allow(may-not-terminate): each step goes into the value, or takes a `nullable` off the type.
@@ -108,6 +140,14 @@ spec fn is_safe(shapes: Map<Type, Shape>, value: Tree, type: Type, view: View) -
   }
 }
 
+spec fn has_safe_output(
+  shapes: Map<Type, Shape>,
+  outputs: Map<Text, Tree>,
+  instance: Type,
+) -> Bool {
+  outputs.get(instance.head()) is some(output) and is_safe(shapes, output, instance, :output)
+}
+
 spec fn has_safe_fields(
   shapes: Map<Type, Shape>,
   object: Tree,
@@ -133,6 +173,7 @@ spec fn takes_tag_from(object: Tree, whole: Tree, declared: Members) -> Bool {
 pub spec fn Examples.are_of(self, catalog: Catalog, bodies: Map<Type, Body>) -> Bool {
   indexes(@shapes, bodies) and every instance, _ in bodies {
     @wholes.has(instance) == (given_for(catalog, instance) is not none)
+      and (not @wholes.has(instance) or has_safe_output(@shapes, @outputs, instance))
   }
 }
 

@@ -20,6 +20,7 @@ pub type Reason =
   | endless_expansion
   | invalid_default
   | invalid_example
+  | leaking_example
 
 pub Refusal is Shown {
   fn text(self) -> Text { "{@place}: {explain(@reason)}" }
@@ -41,5 +42,6 @@ fn explain(reason: Reason) -> Text {
       "it refers to itself with ever larger arguments, so its instances never end"
     :invalid_default => "its default isn't a value that a caller could send for it"
     :invalid_example => "its example isn't a value of its type"
+    :leaking_example => "its example would show a write-only field in an output"
   }
 }

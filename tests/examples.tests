@@ -211,10 +211,12 @@ test "in a patch's example, a map holds patches and a list holds inputs" {
 test "what a generic's example shows depends on its arguments" {
   given = giving("Box", `{"item": {"id": 1, "login": "a", "pin": "0"}}`, declared())
   roots = [named("User"), Type.anything].map(item => output(named("Box", [item])))
-  expect examples_in(given, roots) == [
+  expect roots.flat_map(root => examples_in(given, [root])) == [
     `Box-User-Output [{"item":{"id":1,"login":"a"}}]`,
     `Box-anything [{"item":{"id":1,"login":"a","pin":"0"}}]`,
   ]
+
+  expect refusal_of(given, roots) == "Box: its example would show a write-only field in an output"
 }
 
 test "a field is hidden only in the case that marks it" {

@@ -2,7 +2,7 @@
 
 import json
 import schemadoc {
-  all_roots, case, document, field, named, output, patch, record, variant, write_only,
+  Type, all_roots, case, document, field, named, output, patch, record, variant, write_only,
 }
 
 const size = 20_000
@@ -77,5 +77,26 @@ test "a deep example is checked to its end, and its write-only fields stay out o
   expect document(chain_ending_in(:null), roots) fails schemadoc.Refusal {
     place: "Link",
     reason: :invalid_example,
+  }
+}
+
+test "a secret at the far end of a generic's deep example is found" {
+  var example = json.from_members([("item", json.from_members([("secret", :text(""))]))])
+  for _ in 2..10_000 { example = json.from_members([("next", example)]) }
+
+  item = Type.parameter("T")
+  fields = [field("item", item).optional(), field("next", named("Link", [item])).optional()]
+  declared = [
+    record("Link", fields).generic(["T"]).with_example(example),
+    record("Login", [write_only("secret", :text)]),
+  ]
+
+  roots = [named("Login"), :nullable(named("Login")), Type.anything].map(
+    held => output(named("Link", [held]))
+  )
+  expect document(declared, roots[..2]) succeeds
+  expect document(declared, roots) fails schemadoc.Refusal {
+    place: "Link",
+    reason: :leaking_example,
   }
 }
