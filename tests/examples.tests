@@ -48,7 +48,7 @@ pub fn refusal_of(given: [Declaration], roots: [Root]) -> Text? {
   none
 }
 
-fn wrong_in(place: Str) -> Text { "{place}: its example isn't a value of its type" }
+pub fn wrong_in(place: Str) -> Text { "{place}: its example isn't a value of its type" }
 
 // Whether the type may have this example, which is the same whichever view is the root.
 fn allows(type: Type, source: Str) -> Bool {
