@@ -1,10 +1,13 @@
 // Which strings an example or a default may give for a formatted text.
 
 import json { Tree }
+import random
 import schemadoc {
   Declaration, Field, document, field, formatted_text, named, output, read_only, record,
 }
 import ./examples { refusal_of, wrong_in }
+import ./validator { has_format }
+import ./worlds { one_of }
 
 const wrong_days = "Trip.days: its default isn't a value that a caller could send for it"
 
@@ -97,4 +100,37 @@ test "a default's dates are checked, unless its field is read-only" {
   roots = [output(named("Trip"))]
   expect refusal_of(trip_with("date", field("days", type).defaulted(value)), roots) == wrong_days
   expect document(trip_with("date", read_only("days", type).defaulted(value)), roots) succeeds
+}
+
+// Replaces, adds or drops one character. Most new ones are digits, which keep the text's outline.
+fn mistype(edit text: List<Char>, edit rng: random.Rng) {
+  typed =
+    one_of(edit rng, (if rng.below(3) > 0 { "0123456789" } else { "-+:.TtZz fFg\n٣é" }).char_list())
+  at = rng.below(text.size)
+  match rng.below(8) {
+    0 => text.insert(at + rng.below(2), typed)
+    1 => _ = text.remove(at)
+    else => text[at] = typed
+  }
+}
+
+test "a mistyped text is allowed exactly when a validator that checks formats accepts it" {
+  (format, start) = each(
+    ("date", "2000-02-29"),
+    ("date", "2027-10-31"),
+    ("date-time", "2016-12-31T23:59:60.5-23:30"),
+    ("date-time", "2027-01-08t10:00:00Z"),
+    ("uuid", "123e4567-E89B-12d3-a456-426614174000"),
+  )
+
+  var allowed = 0, refused = 0
+  for seed in 0..1000 {
+    var rng = random.new(seed), typed = start.char_list()
+    for _ in 0..=rng.below(2) { mistype(edit typed, edit rng) }
+    text = typed.map(each => "{each}").join("")
+    expect takes(format, text) == has_format(text, format)
+    if has_format(text, format) { allowed += 1 } else { refused += 1 }
+  }
+
+  expect allowed >= 100 and refused >= 100
 }

@@ -50,7 +50,11 @@ fn Sampler.instance(edit self, name: Str, arguments: [Type], depth: Int) -> Tree
       object
     }
     :enumeration(tags) => Tree.text(one_of(edit @rng, tags))
-    :formatted_text(_) => @value(:text, depth)
+    :formatted_text(format) => if valid_text(format) is some(text) {
+      Tree.text(text)
+    } else {
+      @value(:text, depth)
+    }
   }
 }
 
@@ -64,6 +68,13 @@ fn Sampler.object(edit self, fields: [Field], bindings: Map<Text, Type>, depth: 
   }
 
   object
+}
+
+table valid_text(format: Str) -> Str? {
+  "date"      => "2000-02-29"
+  "date-time" => "2016-12-31T23:59:60.5-05:30"
+  "uuid"      => "123e4567-E89B-12d3-a456-426614174000"
+  else        => none
 }
 
 // Drops, adds or replaces one part of a value, at any depth.

@@ -23,7 +23,7 @@ const type_names: List<Text> = [
 const parameter_names: List<Text> = ["T", "A"]
 const tag_fields: List<Text> = ["kind", "@type", "zone"]
 const tag_names: List<Text> = ["card", "Card", "cash", "", `é"`]
-const formats: List<Text> = ["date-time", "email"]
+const formats: List<Text> = ["date", "date-time", "uuid", "email"]
 pub const leaves: List<Type> = [:boolean, :integer, :number, :text, :anything]
 
 pub data World { declared: List<Declaration>, roots: List<Root> }
