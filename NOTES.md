@@ -24,6 +24,7 @@ None.
     Inside a list, a patch's example holds inputs.
 12. If any instance that my roots lead to takes a member of an example as write-only, no output's
     copy of that example shows it.
+13. Every `date`, `date-time` and `uuid` in a published default or example is a real one.
 
 ## Other rules
 - Only the views of one type share a definition. Two types that happen to look alike keep their own
@@ -34,7 +35,9 @@ None.
 - A write-only field's default is published in the input view, even if it's a secret.
 - A default that can never be filled in is accepted, as when a `Node`'s `next` is a `Node` that
   defaults to `{}`. No finite output then fits `Node-Output`.
-- A formatted text's default or example may be any string, such as `"banana"` for a `date`.
+- A format's name is compared byte for byte, so a `Date` takes any string.
+- A `date-time` may have a 60th second in any minute, and not just where a leap second falls. Its
+  offset's hours go up to 23 and its minutes to 59.
 - A read-only field and a write-only one may not share a name.
 - The document's size has no limit. Twenty generics that each pass a `Pair<T, T>` to the next make
   16 MB, and each further one doubles that.

@@ -46,6 +46,16 @@ A field's type is `:boolean`, `:integer`, `:number`, `:text`, `:anything`, `:lis
 `:nullable(t)` or `named(name, arguments)`. In a declaration that's `.generic(["T"])`, it can also be
 `:parameter("T")`. `.described(text)` adds a description to a declaration, a case or a field.
 
+Three formats are checked in defaults and examples, at any depth. Their digits are ASCII.
+
+| Format | What it takes |
+|-|-|
+| `date` | `YYYY-MM-DD`, a real day of the Gregorian calendar in the years 0000 to 9999 |
+| `date-time` | A date, `T`, `hh:mm:ss`, an optional fraction such as `.5`, and then `Z`, `+hh:mm` or `-hh:mm`. `T` and `Z` may be lower case. Hours go up to 23, minutes to 59 and seconds to 60 |
+| `uuid` | Groups of 8, 4, 4, 4 and 12 hexadecimal digits, in either case, joined by hyphens |
+
+Any other format takes any string, so `"banana"` passes as an `email`.
+
 | Field | In an input | In an output | In a patch |
 |-|-|-|-|
 | `field(name, type)` | Required | Required | Optional |
@@ -128,7 +138,7 @@ never renames one.
 - an unknown type or parameter, or the wrong number of arguments
 - a type's name that's empty, has a hyphen, or is a built-in type's, such as `list`
 - a generic type that would expand forever, such as a `Nest<T>` that holds a `Nest<list<T>>`
-- a default that a caller couldn't send for its field, though a text's format isn't checked
+- a default that a caller couldn't send for its field
 - an example that isn't a whole value of its type, if there's none of the mistakes above
 - a generic's example that would show a write-only field in an output, if there's no other mistake
 
@@ -169,8 +179,8 @@ Your declarations:
 
 Examples:
 - **An example of the wrong shape is refused,** however deep its mistake lies, in each type or
-  instance of a generic that your roots lead to, even through a hidden field. A text's format isn't
-  checked, so `"banana"` passes as a `date`.
+  instance of a generic that your roots lead to, even through a hidden field. So is one with a
+  `date`, a `date-time` or a `uuid` that isn't a real one.
 - **An example shows no field that its view hides,** at any depth. An `:anything` has no declared
   fields, so it hides nothing.
 - **An output's example has no write-only field of another instance.** Read it as any instance of
@@ -183,7 +193,8 @@ The claims are in schemadoc.stet and proved.stet, and on `Definitions` in src/de
 ## What's only tested
 - That sound declarations get a document at all, with no refusal, panic or endless loop.
 - That `.json()` spells the tree, which is the `json` library's job, and the value of `$schema`.
-- A default's value: that it fits its field, and that it's published as given, with its members sorted.
+- A default's value: that it fits its field, formats included, and that it's published as given,
+  with its members sorted.
 - That a published example is the one you gave, less its hidden fields and with its members sorted,
   and that its definition accepts it. That giving examples changes no other byte of the document.
 - That an example of the right shape is refused only if it would show a write-only field.

@@ -2,6 +2,7 @@
 
 import json { Tree }
 import ./declarations { Body, Field, Presence }
+import ./formats { has_format }
 import ./types { Type }
 import ./values { is_whole, is_whole_object }
 import ./views
@@ -12,7 +13,7 @@ pub type Shape =
   | object(Members)
   | tagged(tag_field: Text, cases: Map<Text, Members>)
   | one_of(Set<Text>)
-  | any_text
+  | text(format: Text)
 
 pub data Members { fields: Map<Text, Field>, required: List<Text> }
 
@@ -38,7 +39,7 @@ fn shape_of(body: Body, form: Form) -> Shape {
     :variant(tag_field, cases) =>
       :tagged(tag_field, Map.of(cases, case => (case.tag, members_of(case.fields, form))))
     :enumeration(tags) => :one_of(Set.of(tags))
-    :formatted_text(_) => :any_text
+    :formatted_text(format) => :text(format)
   }
 }
 
@@ -65,7 +66,7 @@ pub fn Shape.members_for(self, value: Tree) -> read Members? {
   match self {
     :object(members) => members
     :tagged(tag_field, cases) => cases.get(try value.get(tag_field)?.as_text())
-    :one_of(_) | :any_text => none
+    :one_of(_) | :text(_) => none
   }
 }
 
@@ -108,7 +109,7 @@ fn fits_instance(shapes: Map<Type, Shape>, value: Tree, instance: Type) -> Bool 
     :tagged(tag_field, _) =>
       shape.members_for(value) is some(accepted) and fits_object(shapes, value, accepted, tag_field)
     :one_of(tags) => value is :text(tag) and tags.has(tag)
-    :any_text => value is :text(_)
+    :text(format) => value is :text(text) and has_format(text, format)
   }
 }
 
@@ -147,7 +148,7 @@ spec fn Shape.indexes(self, body: Body) -> Bool {
       and cases.all(case => by_tag.get(case.tag) is some(members) and members.indexes(case.fields))
     :enumeration(tags) => self is :one_of(known)
       and every tag: Text { known.has(tag) == tags.has(tag) }
-    :formatted_text(_) => self is :any_text
+    :formatted_text(format) => self is :text(known) and known == format
   }
 }
 

@@ -101,7 +101,8 @@ test "what an example holds is otherwise judged as in a default" {
   expect may_hold(:nullable(:text), "null") and not may_hold(:text, "null")
   expect may_hold(:list(:text), `["a"]`) and not may_hold(:list(:text), `["a", 1]`)
   expect may_hold(:map(:text), `{"a": ""}`) and not may_hold(:map(:text), `{"a": "", "b": 1}`)
-  expect may_hold(named("Day"), `"banana"`) and not may_hold(named("Role"), `"owner"`)
+  expect may_hold(named("Day"), `"2027-01-08"`) and not may_hold(named("Day"), `"banana"`)
+  expect not may_hold(named("Role"), `"owner"`)
   expect may_hold(:anything, `[{}, null]`)
 }
 
