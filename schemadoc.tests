@@ -193,3 +193,25 @@ test "a default's members are sorted too" {
   expect definition("A-Input", [record("A", [field("x", :anything).defaulted(value)])])
     .contains(`"default":[{"a":{"c":3,"d":2},"b":1}]`)
 }
+
+test "a base with anything after its first # gives no schema" {
+  user = record("User", [field("login", :text), write_only("password", :text)])
+  root = input(each(named("User"), Type.text))
+  base = each(
+    "api.json#/components/types",
+    "#/components/types",
+    "types.json#/$defs",
+    "types.json#top",
+    "types.json##",
+  )
+
+  expect document([user], [root]).schema_of(root, base) is none
+}
+
+test "an empty fragment in a base is as good as none" {
+  root = input(named("User"))
+  published = document([record("User", [write_only("password", :text)])], [root])
+  expect published.schema_of(root, each("types.json", "types.json#"))?.json()
+    == `{"$ref":"types.json#/$defs/User-Input"}`
+  expect published.schema_of(root, "#")?.json() == `{"$ref":"#/$defs/User-Input"}`
+}
