@@ -15,11 +15,12 @@ pub fn reference_to(name: Str, base: Str) -> Text {
 
 // The member of "$defs" that a client looks up, or none if the reference is malformed or leads
 // somewhere else. A client splits a URI at its first "#", and what's before that names a document.
+// It follows the pointer from the top of that document, so that's where `base` has to lead.
 pub spec fn name_in(reference: [u8], base: [u8]) -> List<u8>? {
   opaque
   (address, some(fragment)) = reference.cut('#') else return none
   start = "/$defs/".bytes
-  if address != base.cut('#').0 or not start.is_prefix_of(fragment) { return none }
+  if not is_top_of(address, base) or not start.is_prefix_of(fragment) { return none }
   rest = fragment[start.size..]
   if rest.any(c => c is not 'a'..='z' | 'A'..='Z' | '0'..='9' | '-' | '.' | '_' | '~' | '%') {
     return none
@@ -27,6 +28,9 @@ pub spec fn name_in(reference: [u8], base: [u8]) -> List<u8>? {
 
   unescaped(try rest.percent_decoded(false))
 }
+
+// An empty fragment points at the whole document.
+spec fn is_top_of(address: [u8], uri: [u8]) -> Bool { uri == address or uri == address + ['#'] }
 
 spec fn unescaped(token: [u8]) -> List<u8>? {
   match token {
