@@ -50,7 +50,7 @@ None.
 - Names and tags are compared byte for byte, so `card` and `Card` don't collide.
 - A variant or an enumeration with no cases is allowed, and accepts nothing. So is a document with
   no roots.
-- A fragment in the `base` given to `schema_of` is dropped, so `types.json#` means `types.json`.
+- A `base` with a fragment gives no schema even for a root that needs no reference, such as a text.
 - Of `optional` and `defaulted`, the last one called on a field wins.
 - Every declaration is checked, but defaults and examples are checked only in the types that the
   roots lead to, through the fields of any view.

@@ -123,6 +123,10 @@ isn't generic, and no patches.
 | `.tree()` | The same as a `json.Tree`, to which you can add an `$id` or a `title` |
 | `.schema_of(root, base)` | One root's schema, such as `{"$ref": "types.json#/$defs/User-Input"}`. `base` is the document's URI, and is optional |
 
+`.schema_of` gives none for a type and view that isn't a root, and also if anything follows the
+first `#` of `base`, as in `api.json#/components/types`. `types.json#` means `types.json`. A
+document that you put inside another needs its own `$id`, which is then the base.
+
 The document as a whole accepts what *any* root accepts. So check a request or a response against
 the schema of its own root.
 
@@ -153,8 +157,8 @@ These hold for every call that returns, from your list of declarations to the `j
 nullables.
 
 The schemas:
-- **Every reference resolves** to a member of `$defs`. If you give a `base`, it's up to you that the
-  document is at that URI.
+- **Every reference resolves** to a member of `$defs`. A root gets a schema just when nothing
+  follows the first `#` of its `base`. It's up to you that the document is at that URI.
 - **Different shapes never share a name.** Views with one name are of the same type, and their one
   definition is right for each of them.
 - **An output has no write-only field,** at any depth.

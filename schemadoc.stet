@@ -12,6 +12,7 @@ import ./src/definitions { Definitions, TypeView }
 import ./src/examples { Examples }
 import ./src/instances
 import ./src/ordering
+import ./src/references { Base }
 import ./src/refusals
 import ./src/rules {
   are_bodies_for, defines, examples_are_shown, examples_fit, examples_keep_secrets, leaks,
@@ -173,12 +174,14 @@ pub fn Document.tree(self) -> json.Tree {
 }
 
 // The schema of one root, such as {"$ref": "#/$defs/User-Input"}, or none if it isn't one of this
-// document's roots. To use it in another file, give this document's URI as `base`.
+// document's roots. To use it in another file, give this document's URI as `base`. It's also
+// none if anything follows the first "#" of `base`, since the reference would lead nowhere.
 pub fn Document.schema_of(self, root: Root, base: Str = "") -> json.Tree? {
-  claim (result is not none) == @roots.has(root)
+  claim (result is not none)
+    == (@roots.has(root) and every at, byte in base.bytes { byte != '#' or at == base.size - 1 })
   claim if result is some(schema) { schemas.says_root(schema, @definitions.entries, root, base) }
 
-  if @roots.has(root) { writing.root_schema(@definitions, root, base) } else { none }
+  if @roots.has(root) { writing.root_schema(@definitions, root, try Base.of(base)) } else { none }
 }
 
 // A type as callers send it to the service.

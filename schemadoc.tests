@@ -131,9 +131,9 @@ test "a reference escapes its name, and can be used from another file" {
   expect published.schema_of(output(named(name))) is none
 }
 
-test "a reference from another file resolves even if the document's URI has a fragment" {
+test "a reference from another file resolves even if the document's URI ends with a #" {
   root = input(named("User"))
-  base = each("https://shop.example/types.json#", "https://shop.example/types.json#/$defs")
+  base = "https://shop.example/types.json#"
   expect document([record("User", [])], [root]).schema_of(root, base)?.json()
     == `{"$ref":"https://shop.example/types.json#/$defs/User"}`
 }

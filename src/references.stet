@@ -2,9 +2,11 @@
 
 part proofs/references
 
-// `base` is the document's URI, or is empty for a reference that goes in the document itself. A URI
-// has only one fragment, so the pointer replaces any that `base` has.
-pub fn reference_to(name: Str, base: Str) -> Text {
+// The document's URI, which is empty for a reference that goes in the document itself. A URI has
+// only one fragment, and the pointer needs it, so nothing may follow a "#" here.
+pub type Base = Text where it.cut('#').1 is none | some("")
+
+pub fn reference_to(name: Str, base: Base) -> Text {
   claim name_in(result, base) == some(name.bytes)
 
   token = name.replace("~", "~0").replace("/", "~1")

@@ -4,7 +4,7 @@
 import json { Tree }
 import ./declarations { Case, Field }
 import ./definitions { Definition, Definitions, TypeView }
-import ./references { reference_to }
+import ./references { Base, reference_to }
 import ./schemas { Reading, choices_in, has_only, is_bare, property_in, requires }
 import ./types { Type }
 import ./views { View }
@@ -25,8 +25,7 @@ pub fn document(definitions: Definitions, roots: [TypeView]) -> Tree {
   tree
 }
 
-// `base` is the document's URI, or is empty for a schema that goes in the document itself.
-pub fn root_schema(definitions: Definitions, root: TypeView, base: Str) -> Tree {
+pub fn root_schema(definitions: Definitions, root: TypeView, base: Base) -> Tree {
   claim schemas.says_root(result, definitions.entries, root, base)
 
   writer = Writer { definitions, view: root.view, base }
@@ -68,7 +67,7 @@ fn definitions_by_name(definitions: Definitions) -> Tree {
   by_name
 }
 
-type Writer { definitions: read Definitions, view: View, base: Str = "" }
+type Writer { definitions: read Definitions, view: View, base: Base = "" }
 
 spec fn Writer.reading(self) -> Reading {
   Reading { entries: @definitions.entries, view: @view, base: @base.bytes }
