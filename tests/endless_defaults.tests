@@ -1,0 +1,68 @@
+// A client fills in the fields that a default leaves out, and then those that theirs leave out.
+
+import json
+import schemadoc {
+  Declaration, Field, Type, case, field, input, named, output, read_only, record, variant,
+  write_only,
+}
+import ./examples { refusal_of }
+
+fn defaulting(given: Field, source: Str) -> Field { given.defaulted(json.parse(source).tree()) }
+
+fn never_ends(place: Str) -> Text { "{place}: its default never ends" }
+
+fn refusal_of_node(fields: List<Field>) -> Text? {
+  refusal_of([record("Node", fields)], [output(named("Node"))])
+}
+
+fn next_node() -> Field { field("next", :nullable(named("Node"))) }
+
+test "a default is refused if it leaves out its own field, at any depth" {
+  expect refusal_of_node([defaulting(next_node(), each(`{}`, `{"next": {}}`))])
+    == never_ends("Node.next")
+  expect refusal_of_node([defaulting(next_node(), each("null", `{"next": null}`))]) is none
+  expect refusal_of_node([defaulting(field("next", :map(named("Node"))), `{"a": {}}`)])
+    == never_ends("Node.next")
+  expect refusal_of_node([defaulting(field("next", :anything), `{}`)]) is none
+}
+
+fn team_with(members: Str) -> List<Declaration> {
+  [
+    record("Team", [defaulting(field("members", :list(named("Member"))), members)]),
+    record("Member", [defaulting(field("team", named("Team")), `{}`)]),
+    record("User", [field("login", :text), write_only("password", :text)]),
+  ]
+}
+
+test "defaults that need each other are refused, if the roots lead to them" {
+  expect refusal_of(team_with(`[{}]`), [input(named("Team"))]) == never_ends("Member.team")
+  expect refusal_of(team_with("[]"), [input(named("Team"))]) is none
+  expect refusal_of(team_with(`[{}]`), [input(named("User"))]) is none
+}
+
+test "a default never ends if it needs one that doesn't, though it isn't part of the loop" {
+  club = record("Club", [defaulting(field("team", named("Team")), `{}`)])
+  expect refusal_of(team_with(`[{}]`) + [club], [input(named("Club"))]) == never_ends("Club.team")
+}
+
+test "a write-only field is filled in, and a read-only one takes no part" {
+  expect refusal_of_node([defaulting(write_only("next", named("Node")), `{}`)])
+    == never_ends("Node.next")
+  expect refusal_of_node([defaulting(read_only("next", named("Node")), `{}`)]) is none
+}
+
+test "only the case that a default names is filled in, and the place gives the instance and case" {
+  (tag, refusal) = each(("more", some(never_ends("Chain<text>.more.rest"))), ("end", none))
+  rest = defaulting(field("rest", named("Chain", [:parameter("T")])), "\{\"kind\": \"{tag}\"}")
+  chain = variant("Chain", "kind", [case("end"), case("more", [rest])]).generic(["T"])
+  expect refusal_of([chain], [input(named("Chain", [Type.text]))]) == refusal
+}
+
+test "an endless default is reported after a wrong default, and before a wrong example" {
+  endless = defaulting(next_node(), `{}`)
+  expect refusal_of_node([endless, defaulting(field("size", :integer), "null")])
+    == "Node.size: its default isn't a value that a caller could send for it"
+
+  declared = [record("Early", []).with_example(:null), record("Node", [endless])]
+  expect refusal_of(declared, schemadoc.all_roots(declared)) == never_ends("Node.next")
+}
