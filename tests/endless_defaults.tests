@@ -1,11 +1,14 @@
 // A client fills in the fields that a default leaves out, and then those that theirs leave out.
 
 import json
+import random
 import schemadoc {
   Declaration, Field, Type, case, field, input, named, output, read_only, record, variant,
   write_only,
 }
 import ./examples { refusal_of }
+import ./values { Sampler }
+import ./worlds { World, one_of }
 
 fn defaulting(given: Field, source: Str) -> Field { given.defaulted(json.parse(source).tree()) }
 
@@ -65,4 +68,65 @@ test "an endless default is reported after a wrong default, and before a wrong e
 
   declared = [record("Early", []).with_example(:null), record("Node", [endless])]
   expect refusal_of(declared, schemadoc.all_roots(declared)) == never_ends("Node.next")
+}
+
+const tangled_types: List<Type> = [named("A"), named("B"), named("C"), named("Box", [named("A")])]
+
+fn tangled_fields(edit rng: random.Rng) -> List<Field> {
+  List.filled_by(rng.below(10), at => {
+    held = one_of(edit rng, tangled_types)
+    type: Type = match rng.below(10) {
+      0 => :nullable(held)
+      1 => :list(held)
+      2 => :map(held)
+      else => :boolean
+    }
+
+    name = "field{at}"
+    one_of(edit rng, [field(name, type), write_only(name, type), read_only(name, type)]).optional()
+  })
+}
+
+// Declarations that hold each other, in which most fields have a default.
+fn tangle(seed: Int) -> List<Declaration> {
+  var rng = random.new(seed)
+  cases = [case("a", tangled_fields(edit rng)), case("b", tangled_fields(edit rng))]
+  plain = [
+    record("A", tangled_fields(edit rng)),
+    record("B", tangled_fields(edit rng)),
+    variant("C", "kind", cases),
+    record("Box", [defaulting(field("item", :parameter("T")), `{}`)]).generic(["T"]),
+  ]
+
+  var sampler = Sampler { rng, declared: plain }
+  plain.map(each => Declaration {
+    ..each,
+    body: each.body.map_fields(fields => fields.map(given => {
+      if sampler.rng.below(5) == 0 { return given }
+      given.defaulted(sampler.value(given.type, 2) else return given)
+    })),
+  })
+}
+
+// Only one place is reported, so each value is tried in a field whose place sorts first.
+test "a default is refused exactly when a client would never finish filling it in" {
+  var accepted = 0, refused_itself = 0, refused_elsewhere = 0
+  for seed in 0..1000 {
+    declared = tangle(seed)
+    var sampler = Sampler { rng: random.new(~seed), declared }
+    type = one_of(edit sampler.rng, tangled_types)
+    first = record("!First", [field("held", type).defaulted(sampler.value(type, 3) else continue)])
+    world = World { declared: declared + [first], roots: [input(named("!First"))] }
+
+    // `publish` compares the package's verdict with the model's.
+    if world.publish() is not none {
+      accepted += 1
+    } else if refusal_of(world.declared, world.roots) == never_ends("!First.held") {
+      refused_itself += 1
+    } else {
+      refused_elsewhere += 1
+    }
+  }
+
+  expect accepted >= 100 and refused_itself >= 100 and refused_elsewhere >= 100
 }

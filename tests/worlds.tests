@@ -2,6 +2,8 @@
 
 import random
 import schemadoc { Body, Case, Declaration, Document, Field, Root, Type, named }
+import ./examples { refusal_of }
+import ./filler
 import ./growth
 import ./values { Sampler }
 
@@ -29,7 +31,8 @@ pub const leaves: List<Type> = [:boolean, :integer, :number, :text, :anything]
 pub data World { declared: List<Declaration>, roots: List<Root> }
 
 // A write-only field's name begins with "secret", and a read-only one's with "stamp". A field of
-// any kind may be create-only. All that a world can be refused for is endless expansion.
+// any kind may be create-only. All that a world can be refused for is endless expansion, or a
+// default that never ends.
 pub fn world(seed: u32) -> World {
   var rng = random.new(seed)
   arities = List.filled_by(2 + rng.below(6), _ => max(0, rng.below(5) - 2))
@@ -47,10 +50,16 @@ pub fn world(seed: u32) -> World {
   World { declared, roots: wholes + patches }
 }
 
-// Returns none if the world expands endlessly, which the package and the model have to agree on.
+// Returns none if the world expands endlessly or has a default that never ends, which the package
+// and the models have to agree on.
 pub fn World.publish(self) -> Document? {
   endless = @declared.map(each => each.name).filter(name => growth.is_endless(@declared, name))
-  if endless.is_empty() { return schemadoc.document(@declared, @roots) }
+  if endless.is_empty() {
+    place = filler.endless_places(@declared, @roots).min()
+      else return schemadoc.document(@declared, @roots)
+    expect refusal_of(@declared, @roots) == "{place}: its default never ends"
+    return none
+  }
 
   // With no roots, the call ends even if the package misses the growth.
   _ = schemadoc.document(@declared, []) catch refusal {
