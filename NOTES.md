@@ -25,6 +25,7 @@ None.
 12. If any instance that my roots lead to takes a member of an example as write-only, no output's
     copy of that example shows it.
 13. Every `date`, `date-time` and `uuid` in a published default or example is a real one.
+14. Every published default can be filled in.
 
 ## Other rules
 - Only the views of one type share a definition. Two types that happen to look alike keep their own
@@ -33,8 +34,8 @@ None.
   the new document when a field is added.
 - Fields and cases are listed by name, and not as the author wrote them.
 - A write-only field's default is published in the input view, even if it's a secret.
-- A default that can never be filled in is accepted, as when a `Node`'s `next` is a `Node` that
-  defaults to `{}`. No finite output then fits `Node-Output`.
+- A default that needs an endless one never ends either, so its place may be the one reported,
+  though it isn't part of the loop.
 - A format's name is compared byte for byte, so a `Date` takes any string.
 - A `date-time` may have a 60th second in any minute, and not just where a leap second falls. Its
   offset's hours go up to 23 and its minutes to 59.
@@ -66,5 +67,6 @@ None.
 - A generic type is refused if its instances never end, following the fields of all views together,
   even if no root leads to it. An argument that no field holds, as in a typed link, isn't followed.
 - If there are several mistakes, one is reported, and the order of the declarations and of the roots
-  doesn't change which. The last kinds are wrong defaults, then wrong examples, and then examples
-  that would show a write-only field. Within each of those, it's the one whose place sorts first.
+  doesn't change which. The last four kinds are, in order, wrong defaults, defaults that never end,
+  wrong examples, and examples that would show a write-only field. Within each of those, it's the
+  one whose place sorts first.

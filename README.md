@@ -143,8 +143,13 @@ never renames one.
 - a type's name that's empty, has a hyphen, or is a built-in type's, such as `list`
 - a generic type that would expand forever, such as a `Nest<T>` that holds a `Nest<list<T>>`
 - a default that a caller couldn't send for its field
+- a default that never ends, such as `{}` for a `Node`'s `next` that's a `Node`
 - an example that isn't a whole value of its type, if there's none of the mistakes above
 - a generic's example that would show a write-only field in an output, if there's no other mistake
+
+To fill in a default, a client gives each defaulted field that it leaves out, at any depth, that
+field's default, and fills that in too. Read-only fields take no part. That has to end for each
+default in the types that the roots lead to.
 
 A write-only field's default is published in its input view, so don't use a secret as one.
 
@@ -199,6 +204,7 @@ The claims are in schemadoc.stet and proved.stet, and on `Definitions` in src/de
 - That `.json()` spells the tree, which is the `json` library's job, and the value of `$schema`.
 - A default's value: that it fits its field, formats included, and that it's published as given,
   with its members sorted.
+- That a default is refused exactly when it doesn't fit, or when filling it in would never end.
 - That a published example is the one you gave, less its hidden fields and with its members sorted,
   and that its definition accepts it. That giving examples changes no other byte of the document.
 - That an example of the right shape is refused only if it would show a write-only field.
@@ -211,7 +217,8 @@ The claims are in schemadoc.stet and proved.stet, and on `Definitions` in src/de
   its suffix whatever the roots are.
 
 The tests generate declarations with every kind of type, mark, default and description, and read
-each view back keyword by keyword. They compare the verdicts on endless expansion with a slow model,
-and those on defaults and examples with a small validator. They also go up to 20,000 types and an
-example 10,000 levels deep, check that the work on defaults and examples keeps in step with their
-size, and give the demo's document to Python's `jsonschema` where it's installed.
+each view back keyword by keyword. They compare the verdicts on endless expansion and endless
+defaults with slow models, and those on wrong defaults and examples with a small validator. They also
+go up to 20,000 types and values 10,000 levels deep, check that the work on defaults and examples
+keeps in step with their size, and give the demo's document to Python's `jsonschema` where it's
+installed.

@@ -19,6 +19,7 @@ pub type Reason =
   | wrong_argument_count(name: Text, expected: Int, given: Int)
   | endless_expansion
   | invalid_default
+  | endless_default
   | invalid_example
   | leaking_example
 
@@ -41,6 +42,7 @@ fn explain(reason: Reason) -> Text {
     :endless_expansion =>
       "it refers to itself with ever larger arguments, so its instances never end"
     :invalid_default => "its default isn't a value that a caller could send for it"
+    :endless_default => "its default never ends"
     :invalid_example => "its example isn't a value of its type"
     :leaking_example => "its example would show a write-only field in an output"
   }

@@ -9,8 +9,8 @@ import subprocess
 import sys
 
 BULKS = [
-    "required_fields", "optional_fields", "hidden_fields", "inner_default", "cases", "case_fields",
-    "tags",
+    "required_fields", "optional_fields", "hidden_fields", "defaulted_fields", "inner_default",
+    "cases", "case_fields", "tags",
 ]
 SPREADS = ["one_list", "many_fields", "one_example", "many_examples"]
 SMALL, LARGE = 500, 4000

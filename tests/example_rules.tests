@@ -126,8 +126,8 @@ test "an example is allowed exactly when the schema of a stored value accepts it
     }
 
     type = one_of(edit sampler.rng, world.roots).type
-    stored =
-      World { declared: as_stored(world.declared), roots: [input(type)] }.publish() else continue
+    if (World { ..world, roots: [input(type)] }).publish() is none { continue }
+    stored = schemadoc.document(as_stored(world.declared), [input(type)])
     var value = sampler.value(type, 3) else continue
     other = sampler.value(one_of(edit sampler.rng, worlds.leaves), 0) else panic("a leaf has one")
     if seed % 2 > 0 { values.alter(edit value, edit sampler.rng, other) }

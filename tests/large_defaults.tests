@@ -9,6 +9,7 @@ type Bulk =
   | required_fields
   | optional_fields
   | hidden_fields
+  | defaulted_fields
   | inner_default
   | cases
   | case_fields
@@ -30,6 +31,10 @@ fn large(bulk: Bulk, size: Size) -> (Declaration, List<Tree>) {
     :hidden_fields => (
       record("Large", names.map(name => schemadoc.write_only(name, :text))),
       [json.from_members(names.map(name => (name[..], Tree.text(""))))],
+    )
+    :defaulted_fields => (
+      record("Large", fields.map(each => each.defaulted(:text("")))),
+      names.map(name => json.from_members([(name, :text(""))])),
     )
     :inner_default => (
       record("Large", [field("names", :list(:text)).defaulted(:list(texts))]),
@@ -57,9 +62,13 @@ fn is_published(bulk: Bulk, spread: Spread, size: Size) -> Bool {
   (declaration, values) = large(bulk, size)
   (one, all) = (field("one", named("Large")), field("all", :list(named("Large"))))
 
-  // An example has to give the defaulted field.
-  filled = json.from_members([("names", :list([]))])
-  wholes = values.map(value => if bulk == :inner_default { filled } else { value })
+  // An example has to give the defaulted fields.
+  wholes = match bulk {
+    :inner_default => values.map(_ => json.from_members([("names", :list([]))]))
+    :defaulted_fields => large(:required_fields, size).1
+    else => values
+  }
+
   holders: List<Declaration> = match spread {
     :one_list => [record("Holder", [all.defaulted(:list(values))])]
     :many_fields => [

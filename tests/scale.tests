@@ -4,6 +4,7 @@ import json
 import schemadoc {
   Type, all_roots, case, document, field, named, output, patch, record, variant, write_only,
 }
+import ./examples { refusal_of }
 
 const size = 20_000
 
@@ -57,6 +58,27 @@ test "many records may default to one large record of settings" {
   settings = field("settings", named("Settings")).defaulted(json.from_members([]))
   declared = List.filled_by(size, at => record("R{at}", [settings])) + [record("Settings", options)]
   expect document(declared, all_roots(declared)) succeeds
+}
+
+test "a long chain of defaults is followed to its end" {
+  (last, is_ring) = each((json.Tree.null, false), (json.from_members([]), true))
+  declared = List.filled_by(size, at => {
+    next = field("next", :nullable(named("R{(at + 1) % size}")))
+    record("R{at}", [next.defaulted(if at == size - 1 { last } else { json.from_members([]) })])
+  })
+
+  expect refusal_of(declared, [output(named("R0"))])
+    == if is_ring { "R0.next: its default never ends" } else { none }
+}
+
+test "a deep default is followed to its end" {
+  (end, is_endless) = each((json.Tree.null, false), (json.from_members([]), true))
+  var value = end
+  for _ in 1..10_000 { value = json.from_members([("next", value)]) }
+
+  link = record("Link", [field("next", :nullable(named("Link"))).defaulted(value)])
+  expect refusal_of([link], [output(named("Link"))])
+    == if is_endless { "Link.next: its default never ends" } else { none }
 }
 
 // A chain whose example is as deep as the json library reads, and has this secret at its far end.
