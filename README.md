@@ -81,7 +81,7 @@ schema accepts it, so **your service must check the result** of applying a patch
 Patches have two more limits:
 - Null stores a null in a required nullable field, but removes an optional one.
 - A caller can still discard a create-only value, by removing the object or replacing the list that
-  holds it.
+  holds it, or by switching a variant to another case.
 
 ## Examples
 `.with_example(value)` gives a declaration one example, as a `json.Tree`, and replaces any that it
