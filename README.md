@@ -51,7 +51,7 @@ Three formats are checked in defaults and examples, at any depth. Their digits a
 | Format | What it takes |
 |-|-|
 | `date` | `YYYY-MM-DD`, a real day of the Gregorian calendar in the years 0000 to 9999 |
-| `date-time` | A date, `T`, `hh:mm:ss`, an optional fraction such as `.5`, and then `Z`, `+hh:mm` or `-hh:mm`. `T` and `Z` may be lower case. Hours go up to 23, minutes to 59 and seconds to 60 |
+| `date-time` | A date, `T`, `hh:mm:ss`, an optional fraction such as `.5`, and then `Z`, `+hh:mm` or `-hh:mm`. `T` and `Z` may be lower case. Hours go up to 23 and minutes to 59, in the offset too, and seconds to 60 |
 | `uuid` | Groups of 8, 4, 4, 4 and 12 hexadecimal digits, in either case, joined by hyphens |
 
 Any other format takes any string, so `"banana"` passes as an `email`.
@@ -153,8 +153,9 @@ default in the types that the roots lead to.
 
 A write-only field's default is published in its input view, so don't use a secret as one.
 
-There are no limits on size, and generics can describe a document that's exponentially larger than
-they are. So don't pass it declarations from people you don't trust.
+There are no limits on size or work, and generics can describe a document that's exponentially larger
+than they are. Twenty generics that each pass a `Pair<T, T>` to the next make 16 MB, and each further
+one doubles that. The work doubles even if a hidden field keeps them out of the document. So don't pass it declarations from people you don't trust.
 
 ## What's proved
 These hold for every call that returns, from your list of declarations to the `json.Tree` that
