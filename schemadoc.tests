@@ -215,3 +215,47 @@ test "an empty fragment in a base is as good as none" {
     == `{"$ref":"types.json#/$defs/User-Input"}`
   expect published.schema_of(root, "#")?.json() == `{"$ref":"#/$defs/User-Input"}`
 }
+
+test "of optional and defaulted, the last one that's called wins" {
+  (size, one) = (field("size", :integer), json.parse("1").tree())
+  roots = [input(named("Cup")), output(named("Cup"))]
+  expect document([record("Cup", [size.optional().defaulted(one)])], roots)
+      .tree()
+      .at("$defs")
+      .json()
+    == one_line(`
+      {
+        "Cup-Input": {
+          "type": "object",
+          "properties": {"size": {"type": "integer", "default": 1}},
+          "additionalProperties": false
+        },
+        "Cup-Output": {
+          "type": "object",
+          "properties": {"size": {"type": "integer"}},
+          "required": ["size"],
+          "additionalProperties": false
+        }
+      }
+      `)
+
+  expect document([record("Cup", [size.defaulted(one).optional()])], roots)
+      .tree()
+      .at("$defs")
+      .json()
+    == one_line(`
+      {
+        "Cup": {
+          "type": "object",
+          "properties": {"size": {"type": "integer"}},
+          "additionalProperties": false
+        }
+      }
+      `)
+}
+
+test "two types that look alike keep their own definitions" {
+  declared = [record("Cat", [field("name", :text)]), record("Dog", [field("name", :text)])]
+  tree = document(declared, all_roots(declared)).tree()
+  expect tree.at("$defs").entries().map(member => copy member.name) == ["Cat", "Dog"]
+}

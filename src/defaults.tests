@@ -85,3 +85,18 @@ test "a read-only field's default isn't published, so it needn't suit an input" 
     .json()
     .contains("default")
 }
+
+test "of the wrong defaults, the place that sorts first is reported, with its arguments" {
+  declared = [
+    record("Box", [field("item", :parameter("T")).defaulted(:null)]).generic(["T"]),
+    record("Box2", [field("item", :text).defaulted(:null)]),
+  ]
+
+  (other, place) =
+    each((named("Box2"), "Box2.item"), (named("Box", [:integer]), "Box<integer>.item"))
+  roots = [input(named("Box", [:text])), input(other)]
+  expect document(declared, each(roots, roots.reversed())) fails Refusal {
+    place,
+    reason: :invalid_default,
+  }
+}

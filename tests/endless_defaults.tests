@@ -70,6 +70,25 @@ test "an endless default is reported after a wrong default, and before a wrong e
   expect refusal_of(declared, schemadoc.all_roots(declared)) == never_ends("Node.next")
 }
 
+test "an endless default is refused in every view, even behind a read-only field" {
+  declared = [
+    record("Node", [defaulting(next_node(), `{}`)]),
+    record("Log", [read_only("first", named("Node"))]),
+  ]
+
+  root = schemadoc.Root { type: named("Log"), view: each(schemadoc.View.all) }
+  expect refusal_of(declared, [root]) == never_ends("Node.next")
+}
+
+test "an endless generic is reported before a wrong root, and that before an endless default" {
+  node = record("Node", [defaulting(next_node(), `{}`)])
+  nest = record("Nest", [field("inner", named("Nest", [:list(:parameter("T"))]))]).generic(["T"])
+  roots = [input(named("Node")), input(named("Nope"))]
+  expect refusal_of([node, nest], roots)
+    == "Nest: it refers to itself with ever larger arguments, so its instances never end"
+  expect refusal_of([node], roots) == `Nope: no type is named "Nope"`
+}
+
 const tangled_types: List<Type> = [named("A"), named("B"), named("C"), named("Box", [named("A")])]
 
 fn tangled_fields(edit rng: random.Rng) -> List<Field> {

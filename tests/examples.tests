@@ -227,3 +227,19 @@ test "a field is hidden only in the case that marks it" {
   expect examples_in(given, [output(named("Page", [named("Payment")]))])
     == [`Page-Payment-Output [{"items":[{"kind":"card"},{"code":"2","kind":"gift"}]}]`]
 }
+
+test "a patch's example keeps its nulls" {
+  prefs = record("Prefs", [
+    field("theme", :nullable(:text)).defaulted(:text("dark")),
+    field("tags", :map(:nullable(:text))),
+  ]).with_example(value(`{"theme": null, "tags": {"b": null, "a": "x"}}`))
+
+  expect examples_in([prefs], [patch(named("Prefs"))])
+    == [`Prefs-Patch [{"tags":{"a":"x","b":null},"theme":null}]`]
+}
+
+test "a definition begins with its description, and ends with its example" {
+  day = formatted_text("Day", "date").described("A day").with_example(:text("2027-01-08"))
+  expect definitions_of([day], views_of(named("Day"))).json()
+    == `{"Day":{"description":"A day","type":"string","format":"date","examples":["2027-01-08"]}}`
+}

@@ -180,3 +180,11 @@ test "a create-only field pulls no definition into a patch" {
 test "all roots are inputs and outputs alone" {
   expect all_roots([record("A", [])]) == [input(named("A")), output(named("A"))]
 }
+
+test "a patch is compared only with its input, so it may be just like the output" {
+  key = record("Key", [write_only("code", :text).create_only()])
+  published = document([key], [output(named("Key")), patch(named("Key"))])
+  expect names_in(published) == ["Key-Output", "Key-Patch"]
+  expect published.tree().at("$defs").at(each("Key-Output", "Key-Patch")).json()
+    == `{"type":"object","properties":{},"additionalProperties":false}`
+}
