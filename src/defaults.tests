@@ -3,6 +3,7 @@ import ../schemadoc {
   case, document, enumeration, field, formatted_text, input, named, output, read_only, record,
   variant, write_only,
 }
+import ../tests/helpers/refused { invalid_default, refusal_of }
 
 // Whether a field of this type may have this JSON as its default.
 fn allows(type: Type, source: Str) -> Bool {
@@ -20,12 +21,9 @@ fn allows(type: Type, source: Str) -> Bool {
     formatted_text("Day", "date"),
   ]
 
-  _ = document(declared, [input(named("Box", [type]))]) catch refusal {
-    expect refusal == Refusal { place: "Box<{type}>.item", reason: :invalid_default }
-    return false
-  }
-
-  true
+  refusal = refusal_of(declared, [input(named("Box", [type]))]) else return true
+  expect refusal == invalid_default("Box<{type}>.item")
+  false
 }
 
 test "a default has to be of its field's type" {

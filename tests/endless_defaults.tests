@@ -1,20 +1,16 @@
 // A client fills in the fields that a default leaves out, and then those that theirs leave out.
 
-import json
 import random
 import schemadoc {
-  Declaration, Field, Type, case, field, input, named, output, read_only, record, variant,
+  Declaration, Field, Refusal, Type, case, field, input, named, output, read_only, record, variant,
   write_only,
 }
-import ./examples { refusal_of }
+import ./helpers/declaring { defaulting }
+import ./helpers/refused { endless_default, invalid_default, refusal_of }
 import ./values { Sampler }
 import ./worlds { World, one_of }
 
-fn defaulting(given: Field, source: Str) -> Field { given.defaulted(json.parse(source).tree()) }
-
-fn never_ends(place: Str) -> Text { "{place}: its default never ends" }
-
-fn refusal_of_node(fields: List<Field>) -> Text? {
+fn refusal_of_node(fields: List<Field>) -> Refusal? {
   refusal_of([record("Node", fields)], [output(named("Node"))])
 }
 
@@ -22,10 +18,10 @@ fn next_node() -> Field { field("next", :nullable(named("Node"))) }
 
 test "a default is refused if it leaves out its own field, at any depth" {
   expect refusal_of_node([defaulting(next_node(), each(`{}`, `{"next": {}}`))])
-    == never_ends("Node.next")
+    == endless_default("Node.next")
   expect refusal_of_node([defaulting(next_node(), each("null", `{"next": null}`))]) is none
   expect refusal_of_node([defaulting(field("next", :map(named("Node"))), `{"a": {}}`)])
-    == never_ends("Node.next")
+    == endless_default("Node.next")
   expect refusal_of_node([defaulting(field("next", :anything), `{}`)]) is none
 }
 
@@ -38,24 +34,25 @@ fn team_with(members: Str) -> List<Declaration> {
 }
 
 test "defaults that need each other are refused, if the roots lead to them" {
-  expect refusal_of(team_with(`[{}]`), [input(named("Team"))]) == never_ends("Member.team")
+  expect refusal_of(team_with(`[{}]`), [input(named("Team"))]) == endless_default("Member.team")
   expect refusal_of(team_with("[]"), [input(named("Team"))]) is none
   expect refusal_of(team_with(`[{}]`), [input(named("User"))]) is none
 }
 
 test "a default never ends if it needs one that doesn't, though it isn't part of the loop" {
   club = record("Club", [defaulting(field("team", named("Team")), `{}`)])
-  expect refusal_of(team_with(`[{}]`) + [club], [input(named("Club"))]) == never_ends("Club.team")
+  expect refusal_of(team_with(`[{}]`) + [club], [input(named("Club"))])
+    == endless_default("Club.team")
 }
 
 test "a write-only field is filled in, and a read-only one takes no part" {
   expect refusal_of_node([defaulting(write_only("next", named("Node")), `{}`)])
-    == never_ends("Node.next")
+    == endless_default("Node.next")
   expect refusal_of_node([defaulting(read_only("next", named("Node")), `{}`)]) is none
 }
 
 test "only the case that a default names is filled in, and the place gives the instance and case" {
-  (tag, refusal) = each(("more", some(never_ends("Chain<text>.more.rest"))), ("end", none))
+  (tag, refusal) = each(("more", some(endless_default("Chain<text>.more.rest"))), ("end", none))
   rest = defaulting(field("rest", named("Chain", [:parameter("T")])), "\{\"kind\": \"{tag}\"}")
   chain = variant("Chain", "kind", [case("end"), case("more", [rest])]).generic(["T"])
   expect refusal_of([chain], [input(named("Chain", [Type.text]))]) == refusal
@@ -64,10 +61,10 @@ test "only the case that a default names is filled in, and the place gives the i
 test "an endless default is reported after a wrong default, and before a wrong example" {
   endless = defaulting(next_node(), `{}`)
   expect refusal_of_node([endless, defaulting(field("size", :integer), "null")])
-    == "Node.size: its default isn't a value that a caller could send for it"
+    == invalid_default("Node.size")
 
   declared = [record("Early", []).with_example(:null), record("Node", [endless])]
-  expect refusal_of(declared, schemadoc.all_roots(declared)) == never_ends("Node.next")
+  expect refusal_of(declared, schemadoc.all_roots(declared)) == endless_default("Node.next")
 }
 
 test "an endless default is refused in every view, even behind a read-only field" {
@@ -77,16 +74,16 @@ test "an endless default is refused in every view, even behind a read-only field
   ]
 
   root = schemadoc.Root { type: named("Log"), view: each(schemadoc.View.all) }
-  expect refusal_of(declared, [root]) == never_ends("Node.next")
+  expect refusal_of(declared, [root]) == endless_default("Node.next")
 }
 
 test "an endless generic is reported before a wrong root, and that before an endless default" {
   node = record("Node", [defaulting(next_node(), `{}`)])
   nest = record("Nest", [field("inner", named("Nest", [:list(:parameter("T"))]))]).generic(["T"])
   roots = [input(named("Node")), input(named("Nope"))]
-  expect refusal_of([node, nest], roots)
+  expect refusal_of([node, nest], roots)?.text()
     == "Nest: it refers to itself with ever larger arguments, so its instances never end"
-  expect refusal_of([node], roots) == `Nope: no type is named "Nope"`
+  expect refusal_of([node], roots)?.text() == `Nope: no type is named "Nope"`
 }
 
 const tangled_types: List<Type> = [named("A"), named("B"), named("C"), named("Box", [named("A")])]
@@ -140,7 +137,7 @@ test "a default is refused exactly when a client would never finish filling it i
     // `publish` compares the package's verdict with the model's.
     if world.publish() is not none {
       accepted += 1
-    } else if refusal_of(world.declared, world.roots) == never_ends("!First.held") {
+    } else if refusal_of(world.declared, world.roots) == endless_default("!First.held") {
       refused_itself += 1
     } else {
       refused_elsewhere += 1

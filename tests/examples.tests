@@ -1,12 +1,12 @@
 // Which examples are refused, and what the definitions show of the others.
 
-import json { Tree }
 import schemadoc {
   Declaration, Root, Type, case, document, enumeration, field, formatted_text, input, named, output,
   patch, read_only, record, variant, write_only,
 }
-
-fn value(source: Str) -> Tree { Tree.read_json(source) else panic("{source} is JSON") }
+import ./helpers/declaring { giving, parsed }
+import ./helpers/refused { invalid_default, invalid_example, leaking_example, refusal_of }
+import ./helpers/written { definitions_of, examples_in }
 
 fn declared() -> List<Declaration> {
   [
@@ -16,16 +16,16 @@ fn declared() -> List<Declaration> {
       field("city", :text),
       field("zip", :text).optional(),
       field("country", :text).defaulted(:text("US")),
-    ]).with_example(value(`{"country": "NO", "city": "Oslo"}`)),
+    ]).with_example(parsed(`{"country": "NO", "city": "Oslo"}`)),
     variant("Delivery", "kind", [
       case("pickup"),
       case("post", [field("to", named("Address")), field("days", :integer)]),
     ])
       .with_example(
-        value(`{"to": {"zip": "1", "country": "US", "city": "X"}, "kind": "post", "days": 2}`)
+        parsed(`{"to": {"zip": "1", "country": "US", "city": "X"}, "kind": "post", "days": 2}`)
       ),
     record("Page", [field("items", :list(:parameter("T")))])
-      .with_example(value(`{"items": ["member", "admin"]}`))
+      .with_example(parsed(`{"items": ["member", "admin"]}`))
       .generic(["T"]),
     record("User", [
       read_only("id", :integer),
@@ -37,24 +37,13 @@ fn declared() -> List<Declaration> {
   ]
 }
 
-pub fn giving(name: Str, source: Str, earlier: [Declaration]) -> List<Declaration> {
-  earlier.map(each => if each.name == name { each.with_example(value(source)) } else { each })
-}
-
 fn views_of(type: Type) -> List<Root> { [input(type), output(type), patch(type)] }
-
-pub fn refusal_of(given: [Declaration], roots: [Root]) -> Text? {
-  _ = document(given, roots) catch refusal { return "{refusal}" }
-  none
-}
-
-pub fn wrong_in(place: Str) -> Text { "{place}: its example isn't a value of its type" }
 
 // Whether the type may have this example, which is the same whichever view is the root.
 fn allows(type: Type, source: Str) -> Bool {
   given = giving(type.head(), source, declared())
   refusals = views_of(type).filter_map(root => refusal_of(given, [root]))
-  expect refusals.is_empty() or refusals == List.filled(3, wrong_in("{type}"))
+  expect refusals.is_empty() or refusals == List.filled(3, invalid_example("{type}"))
   refusals.is_empty()
 }
 
@@ -109,13 +98,13 @@ test "what an example holds is otherwise judged as in a default" {
 test "each instance of a generic is checked by itself" {
   roots = [named("Role"), Type.text, :integer].map(item => output(named("Page", [item])))
   expect refusal_of(declared(), roots[..2]) is none
-  expect refusal_of(declared(), roots) == wrong_in("Page<integer>")
+  expect refusal_of(declared(), roots) == invalid_example("Page<integer>")
 }
 
 test "of the wrong examples that the roots lead to, the place that sorts first is reported" {
   given = giving("Role", "7", giving("Day", "7", declared()))
   roots = [input(named("Role")), input(named("Day"))]
-  expect refusal_of(given, each(roots, roots.reversed())) == wrong_in("Day")
+  expect refusal_of(given, each(roots, roots.reversed())) == invalid_example("Day")
   expect refusal_of(given, [input(named("Address"))]) is none
 }
 
@@ -123,7 +112,7 @@ test "the roots lead through a field that their view hides, but not to an unused
   given = giving("Day", "7", declared())
     + [record("Log", [read_only("days", :list(named("Day")))]), record("Link", []).generic(["T"])]
 
-  expect refusal_of(given, [input(named("Log"))]) == wrong_in("Day")
+  expect refusal_of(given, [input(named("Log"))]) == invalid_example("Day")
   expect refusal_of(given, [input(named("Link", [named("Day")]))]) is none
 }
 
@@ -131,24 +120,11 @@ test "a wrong default is reported before a wrong example" {
   zone = record("Zone", [field("size", :integer).defaulted(:null)])
   given = giving("Day", "7", declared()) + [zone]
   expect refusal_of(given, [input(named("Day")), input(named("Zone"))])
-    == "Zone.size: its default isn't a value that a caller could send for it"
-}
-
-fn definitions_of(given: [Declaration], roots: [Root]) -> Tree {
-  document(given, roots).tree().at("$defs").tree()
-}
-
-// Each definition that has examples, and their JSON.
-pub fn examples_in(given: [Declaration], roots: [Root]) -> List<Text> {
-  definitions_of(given, roots)
-    .root()
-    .entries()
-    .list()
-    .filter_map(each => "{each.name} {(try each.value.get("examples")).json()}")
+    == invalid_default("Zone.size")
 }
 
 test "a definition that the views share has the example" {
-  expect definitions_of(declared(), views_of(named("Role")) + views_of(named("Day"))) == value(`
+  expect definitions_of(declared(), views_of(named("Role")) + views_of(named("Day"))) == parsed(`
     {
       "Day": {"type": "string", "format": "date", "examples": ["2027-01-08"]},
       "Role": {"type": "string", "enum": ["admin", "member"], "examples": ["admin"]}
@@ -205,7 +181,7 @@ test "a definition's example leaves out the fields that its view hides" {
 test "in a patch's example, a map holds patches and a list holds inputs" {
   team = record("Team", [field("all", :list(named("User"))), field("by", :map(named("User")))])
   both = `{"all": [{"id": 1, "login": "a", "pin": ""}], "by": {"id": {"id": 2, "login": "b", "pin": ""}}}`
-  expect examples_in(declared() + [team.with_example(value(both))], [patch(named("Team"))])
+  expect examples_in(declared() + [team.with_example(parsed(both))], [patch(named("Team"))])
     == [`Team-Patch [{"all":[{"login":"a","pin":""}],"by":{"id":{"pin":""}}}]`]
 }
 
@@ -217,7 +193,7 @@ test "what a generic's example shows depends on its arguments" {
     `Box-anything [{"item":{"id":1,"login":"a","pin":"0"}}]`,
   ]
 
-  expect refusal_of(given, roots) == "Box: its example would show a write-only field in an output"
+  expect refusal_of(given, roots) == leaking_example("Box")
 }
 
 test "a field is hidden only in the case that marks it" {
@@ -232,7 +208,7 @@ test "a patch's example keeps its nulls" {
   prefs = record("Prefs", [
     field("theme", :nullable(:text)).defaulted(:text("dark")),
     field("tags", :map(:nullable(:text))),
-  ]).with_example(value(`{"theme": null, "tags": {"b": null, "a": "x"}}`))
+  ]).with_example(parsed(`{"theme": null, "tags": {"b": null, "a": "x"}}`))
 
   expect examples_in([prefs], [patch(named("Prefs"))])
     == [`Prefs-Patch [{"tags":{"a":"x","b":null},"theme":null}]`]

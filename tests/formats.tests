@@ -5,11 +5,9 @@ import random
 import schemadoc {
   Declaration, Field, document, field, formatted_text, named, output, read_only, record,
 }
-import ./examples { refusal_of, wrong_in }
+import ./helpers/refused { invalid_default, invalid_example, refusal_of }
 import ./validator { has_format }
 import ./worlds { one_of }
-
-const wrong_days = "Trip.days: its default isn't a value that a caller could send for it"
 
 fn trip_with(format: Str, days: Field) -> List<Declaration> {
   [formatted_text("Day", format), record("Trip", [days])]
@@ -31,7 +29,8 @@ fn takes(format: Str, text: Str) -> Bool {
   var declared = trip_with(format, days)
   declared[1].example = json.from_members([("days", value)])
   refusals = [own, as_default, refusal_of(declared, roots)].filter_map(refusal => refusal)
-  expect refusals.is_empty() or refusals == [wrong_in("Day"), wrong_days, wrong_in("Trip")]
+  expect refusals.is_empty()
+    or refusals == [invalid_example("Day"), invalid_default("Trip.days"), invalid_example("Trip")]
   refusals.is_empty()
 }
 
@@ -98,7 +97,8 @@ test "any other format takes any string" {
 test "a default's dates are checked, unless its field is read-only" {
   (type, value) = (schemadoc.Type.list(named("Day")), json.parse(`["2027-01-08", "banana"]`).tree())
   roots = [output(named("Trip"))]
-  expect refusal_of(trip_with("date", field("days", type).defaulted(value)), roots) == wrong_days
+  expect refusal_of(trip_with("date", field("days", type).defaulted(value)), roots)
+    == invalid_default("Trip.days")
   expect document(trip_with("date", read_only("days", type).defaulted(value)), roots) succeeds
 }
 

@@ -61,25 +61,20 @@ fn add(edit world: World, at: Int, edit rng: random.Rng, take added: List<Field>
   }
 }
 
-fn refusal_of(world: World) -> Refusal? {
-  _ = schemadoc.document(world.declared, world.roots) catch refusal { return refusal }
-  none
-}
-
 test "a world with mistakes is refused for the same one in any order" (seed: u32, made: Mistakes) {
   var world = worlds.world(seed), rng = random.new(seed)
   for mistake in made { make(mistake, edit world, edit rng) }
-  expect refusal_of(world) is not none
-  expect refusal_of(worlds.shuffled(world, seed)) == refusal_of(world)
+  expect world.refusal() is not none
+  expect worlds.shuffled(world, seed).refusal() == world.refusal()
 }
 
 test "any other mistake is reported before a wrong example" (seed: u32, mistake: Mistake) {
   var world = worlds.world(seed), rng = random.new(seed)
   make(mistake, edit world, edit rng)
-  expected = refusal_of(world)
+  expected = world.refusal()
   world.declared.push(schemadoc.record("!First", []).with_example(:null))
   world.roots.push(input(named("!First")))
-  expect refusal_of(world) == expected
+  expect world.refusal() == expected
 }
 
 test "patch roots are refused as input roots are" (seed: u32, mistake: Mistake?) {
@@ -87,13 +82,13 @@ test "patch roots are refused as input roots are" (seed: u32, mistake: Mistake?)
   if mistake is some(made) { make(made, edit world, edit rng) }
   inputs = World { ..world, roots: world.roots.map(root => input(root.type)) }
   patches = World { ..world, roots: world.roots.map(root => patch(root.type)) }
-  expect refusal_of(patches) == refusal_of(inputs)
+  expect patches.refusal() == inputs.refusal()
 }
 
 test "the same endless generic is reported in any order" {
   for seed in 0..200 {
     world = World { ..worlds.world(u32(seed)), roots: [] }
-    expect refusal_of(worlds.shuffled(world, u32(seed))) == refusal_of(world)
+    expect worlds.shuffled(world, u32(seed)).refusal() == world.refusal()
   }
 }
 

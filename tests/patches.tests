@@ -5,6 +5,7 @@ import schemadoc {
   Declaration, Document, Root, Type, all_roots, case, document, enumeration, field, input, named,
   output, patch, read_only, record, variant, write_only,
 }
+import ./helpers/written { names_in }
 import ./validator
 
 fn declared() -> List<Declaration> {
@@ -47,10 +48,6 @@ fn declared() -> List<Declaration> {
     record("Box", [field("value", :parameter("T")).optional()]).generic(["T"]),
     record("Wallet", [field("currency", :text).create_only(), field("name", :text)]),
   ]
-}
-
-fn names_in(published: Document) -> List<Text> {
-  published.tree().at("$defs").entries().map(member => copy member.name)
 }
 
 fn choices_in(published: Document) -> List<Text> {

@@ -4,7 +4,7 @@ import json
 import schemadoc {
   Type, all_roots, case, document, field, named, output, patch, record, variant, write_only,
 }
-import ./examples { refusal_of }
+import ./helpers/refused { endless_default, refusal_of }
 
 const size = 20_000
 
@@ -68,7 +68,7 @@ test "a long chain of defaults is followed to its end" {
   })
 
   expect refusal_of(declared, [output(named("R0"))])
-    == if is_ring { "R0.next: its default never ends" } else { none }
+    == if is_ring { endless_default("R0.next") } else { none }
 }
 
 test "a deep default is followed to its end" {
@@ -78,7 +78,7 @@ test "a deep default is followed to its end" {
 
   link = record("Link", [field("next", :nullable(named("Link"))).defaulted(value)])
   expect refusal_of([link], [output(named("Link"))])
-    == if is_endless { "Link.next: its default never ends" } else { none }
+    == if is_endless { endless_default("Link.next") } else { none }
 }
 
 // A chain whose example is as deep as the json library reads, and has this secret at its far end.

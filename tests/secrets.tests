@@ -7,7 +7,9 @@ import schemadoc {
   Declaration, Field, Root, Type, View, case, document, field, named, output, read_only, record,
   variant, write_only,
 }
-import ./examples { examples_in, giving, refusal_of }
+import ./helpers/declaring { giving }
+import ./helpers/refused { invalid_example, leaking_example, refusal_of }
+import ./helpers/written { examples_in }
 import ./reader
 import ./worlds { one_of }
 
@@ -26,20 +28,16 @@ fn page_of(item: Type) -> Type { named("Page", [item]) }
 
 fn outputs_of_pages(items: [Type]) -> List<Root> { items.map(item => output(page_of(item))) }
 
-fn leak_in(place: Str) -> Text {
-  "{place}: its example would show a write-only field in an output"
-}
-
 test "an example is refused if one instance's output would show another's write-only field" {
   other: Type = each(Type.anything, Type.map(:text), named("Login"))
   view = each(View.all)
   roots = [named("User"), other].map(item => Root { type: page_of(item), view })
-  expect refusal_of(declared(ann), each(roots, roots.reversed())) == leak_in("Page")
+  expect refusal_of(declared(ann), each(roots, roots.reversed())) == leaking_example("Page")
 }
 
 test "a wrong example is reported before one that would show a secret" {
   roots = outputs_of_pages([named("User"), :anything, :text])
-  expect refusal_of(declared(ann), roots) == "Page<text>: its example isn't a value of its type"
+  expect refusal_of(declared(ann), roots) == invalid_example("Page<text>")
 }
 
 test "instances that leave out the same members may share an example" {
@@ -60,13 +58,13 @@ test "an instance counts even if only a hidden field leads to it" {
   (users, others) = (page_of(named("User")), page_of(:anything))
   (shown, hidden) = each((users, others), (others, users))
   report = record("Report", [field("shown", shown), write_only("hidden", hidden)])
-  expect refusal_of(declared(ann) + [report], [output(named("Report"))]) == leak_in("Page")
+  expect refusal_of(declared(ann) + [report], [output(named("Report"))]) == leaking_example("Page")
 }
 
 test "a variant's tag is a member like any other" {
   tagged = variant("Tagged", "password", [case("hunter2", [field("login", :text)])])
   roots = outputs_of_pages([named("User"), named("Tagged")])
-  expect refusal_of(declared(ann) + [tagged], roots) == leak_in("Page")
+  expect refusal_of(declared(ann) + [tagged], roots) == leaking_example("Page")
 }
 
 test "of the generics that would show a secret, the name that sorts first is reported" {
@@ -76,7 +74,7 @@ test "of the generics that would show a secret, the name that sorts first is rep
   })
 
   expect refusal_of(giving("Book", ann, declared(ann) + [book]), each(roots, roots.reversed()))
-    == leak_in("Book")
+    == leaking_example("Book")
 }
 
 // Makes up types that a value fits, and notes the path of each member that they mark write-only.
@@ -169,7 +167,7 @@ test "an example is refused exactly when an instance would show what another mar
     given = typist.declared + declared(json.from_members([("items", :list(items))]).json())
     roots = pages.map(type => Root { type, view: one_of(edit typist.rng, View.all) })
     if pages.any(page => shown_alone(given, page).any(path => typist.secrets.has(path))) {
-      expect refusal_of(given, roots) == leak_in("Page")
+      expect refusal_of(given, roots) == leaking_example("Page")
       refused += 1
     } else {
       expect refusal_of(given, roots) is none

@@ -1,10 +1,10 @@
 // Makes up small sets of declarations that refer to each other freely.
 
 import random
-import schemadoc { Body, Case, Declaration, Document, Field, Root, Type, named }
-import ./examples { refusal_of }
+import schemadoc { Body, Case, Declaration, Document, Field, Refusal, Root, Type, named }
 import ./filler
 import ./growth
+import ./helpers/refused { endless_default, refusal_of }
 import ./values { Sampler }
 
 // These are chosen to look like the views' suffixes, the built-in types and each other's escapes.
@@ -29,6 +29,8 @@ const formats: List<Text> = ["date", "date-time", "uuid", "email"]
 pub const leaves: List<Type> = [:boolean, :integer, :number, :text, :anything]
 
 pub data World { declared: List<Declaration>, roots: List<Root> }
+
+pub fn World.refusal(self) -> Refusal? { refusal_of(@declared, @roots) }
 
 // A write-only field's name begins with "secret", and a read-only one's with "stamp". A field of
 // any kind may be create-only. All that a world can be refused for is endless expansion, or a
@@ -57,17 +59,14 @@ pub fn World.publish(self) -> Document? {
   if endless.is_empty() {
     place = filler.endless_places(@declared, @roots).min()
       else return schemadoc.document(@declared, @roots)
-    expect refusal_of(@declared, @roots) == "{place}: its default never ends"
+    expect @refusal() == endless_default(place)
     return none
   }
 
   // With no roots, the call ends even if the package misses the growth.
-  _ = schemadoc.document(@declared, []) catch refusal {
-    expect refusal.reason == :endless_expansion and endless.has(refusal.place)
-    return none
-  }
-
-  panic("{endless} should have been refused")
+  refusal = refusal_of(@declared, []) else panic("{endless} should have been refused")
+  expect refusal.reason == :endless_expansion and endless.has(refusal.place)
+  none
 }
 
 // The same world, with its declarations, cases, tags, fields and roots in another order.
