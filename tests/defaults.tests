@@ -2,9 +2,11 @@
 
 import random
 import schemadoc { Refusal, field, input, named, record }
-import ./validator { accepts }
-import ./values { Sampler, alter }
-import ./worlds { one_of }
+import ./generators/choices { one_of }
+import ./generators/samples { Sampler, alter }
+import ./generators/worlds
+import ./models/validator { accepts }
+import ./models/verdict { cross_checked }
 
 test "a default is allowed exactly when the input schema of its type accepts it" {
   var allowed = 0, refused = 0
@@ -12,7 +14,7 @@ test "a default is allowed exactly when the input schema of its type accepts it"
     world = worlds.world(u32(seed))
     var sampler = Sampler { rng: random.new(seed), declared: world.declared }
     type = one_of(edit sampler.rng, world.roots).type
-    published = worlds.World { ..world, roots: [input(type)] }.publish() else continue
+    published = cross_checked(worlds.World { ..world, roots: [input(type)] }) else continue
     var value = sampler.value(type, 3) else continue
     other = sampler.value(one_of(edit sampler.rng, worlds.leaves), 0) else panic("a leaf has one")
     if seed % 4 > 0 { alter(edit value, edit sampler.rng, other) }

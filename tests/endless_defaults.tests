@@ -5,10 +5,12 @@ import schemadoc {
   Declaration, Field, Refusal, Type, case, field, input, named, output, read_only, record, variant,
   write_only,
 }
+import ./generators/choices { one_of }
+import ./generators/samples { Sampler }
+import ./generators/worlds { World }
 import ./helpers/declaring { defaulting }
 import ./helpers/refused { endless_default, invalid_default, refusal_of }
-import ./values { Sampler }
-import ./worlds { World, one_of }
+import ./models/verdict { cross_checked }
 
 fn refusal_of_node(fields: List<Field>) -> Refusal? {
   refusal_of([record("Node", fields)], [output(named("Node"))])
@@ -134,8 +136,7 @@ test "a default is refused exactly when a client would never finish filling it i
     first = record("!First", [field("held", type).defaulted(sampler.value(type, 3) else continue)])
     world = World { declared: declared + [first], roots: [input(named("!First"))] }
 
-    // `publish` compares the package's verdict with the model's.
-    if world.publish() is not none {
+    if cross_checked(world) is not none {
       accepted += 1
     } else if refusal_of(world.declared, world.roots) == endless_default("!First.held") {
       refused_itself += 1

@@ -1,54 +1,23 @@
 // Tries the rules on examples for generated declarations.
 
-import json { Tree }
+import json
 import random
-import schemadoc { Declaration, Field, Refusal, Root, Type, View, field, input, named, record }
-import ./reader { Reader }
-import ./validator { accepts }
-import ./values { Sampler }
-import ./worlds { World, one_of }
+import schemadoc { Declaration, Refusal, View, field, input, named, record }
+import ./generators/choices { one_of }
+import ./generators/samples { Sampler }
+import ./generators/worlds { World }
+import ./helpers/lookup
+import ./models/reader { Reader }
+import ./models/trimmer
+import ./models/validator { accepts }
+import ./models/verdict { cross_checked }
 
 fn illustrated(seed: u32) -> World { worlds.with_examples(worlds.world(seed), seed) }
-
-// A slow model of what a view shows of a whole value. It goes by the declarations.
-fn seen(declared: [Declaration], take value: Tree, type: Type, view: View) -> Tree {
-  match (type, copy value) {
-    (:nullable(inner), _) => seen(declared, value, inner, view)
-    (:list(inner), :list(items)) => :list(
-      items.map(item => seen(declared, item, inner, if view == :patch { :input } else { view }))
-    )
-    (:map(inner), :object(members)) => {
-      for at, name in members.names {
-        _ = value.put(name, seen(declared, members.values[at], inner, view))
-      }
-
-      value
-    }
-    (:named(name, arguments), :object(_)) => {
-      declaration = reader.declaration_of(declared, name)
-      for field in fields_in(declaration, value) {
-        member = value.remove(field.name) else continue
-        if field.access == (if view == :output { :write_only } else { :read_only }) { continue }
-        if view == :patch and field.is_create_only { continue }
-        held = reader.bound(field.type, reader.bindings_of(declaration, arguments))
-        _ = value.put(field.name, seen(declared, member, held, view))
-      }
-
-      value
-    }
-    else => value
-  }
-}
-
-fn fields_in(declaration: Declaration, value: Tree) -> List<Field> {
-  :variant(tag_field, cases) = declaration.body else return declaration.body.fields()
-  cases.filter(case => value.at(tag_field).as_text() == case.tag).flat_map(case => case.fields)
-}
 
 // Checks the example of each instance and view, and returns how many of them lost a field.
 fn check_examples(seed: u32) -> Int {
   world = illustrated(seed)
-  plain = worlds.world(seed).publish() else return 0
+  plain = cross_checked(worlds.world(seed)) else return 0
   var client = Reader { document: plain.tree(), declared: world.declared }, trimmed = 0
   for root in world.roots {
     client.expect_schema(plain.schema_of(root) else panic("it's a root"), root.type, root.view)
@@ -57,12 +26,12 @@ fn check_examples(seed: u32) -> Int {
   tree = schemadoc.document(world.declared, world.roots).tree()
   for root, reference in client.reached {
     definition = reader.follow(tree, reference)
-    whole = reader.declaration_of(world.declared, root.type.head()).example else {
+    whole = lookup.declaration_of(world.declared, root.type.head()).example else {
       expect definition.get("examples") is none
       continue
     }
 
-    var expected = seen(world.declared, whole, root.type, root.view)
+    var expected = trimmer.seen(world.declared, whole, root.type, root.view)
     expected.sort()
     expect definition.at("examples").json() == "[{expected.json()}]"
     expect accepts(tree, definition, expected)
@@ -83,13 +52,13 @@ test "plenty of generated examples have something to hide" {
 test "no example mentions a field that its view hides" (seed: u32, view: View) {
   var world = illustrated(seed)
   world.roots.retain(root => root.view == view)
-  published = world.publish() else return
+  published = cross_checked(world) else return
   expect not published.json().contains(if view == :output { "secret" } else { "stamp" })
 }
 
 test "examples change nothing else in a document" (seed: u32) {
-  plain = worlds.world(seed).publish() else return
-  var tree = illustrated(seed).publish()?.tree() else panic("its examples fit")
+  plain = cross_checked(worlds.world(seed)) else return
+  var tree = cross_checked(illustrated(seed))?.tree() else panic("its examples fit")
   for name in tree.at("$defs").entries().map(each => copy each.name) {
     _ = tree.remove_at(["$defs", name, "examples"])
   }
@@ -99,7 +68,7 @@ test "examples change nothing else in a document" (seed: u32) {
 
 test "declaration order doesn't change a document with examples" (seed: u32, order: u32) {
   world = illustrated(seed)
-  expect worlds.shuffled(world, order).publish()?.json() == world.publish()?.json()
+  expect cross_checked(worlds.shuffled(world, order))?.json() == cross_checked(world)?.json()
 }
 
 // Declarations whose inputs are the whole values of these.
@@ -126,11 +95,11 @@ test "an example is allowed exactly when the schema of a stored value accepts it
     }
 
     type = one_of(edit sampler.rng, world.roots).type
-    if (World { ..world, roots: [input(type)] }).publish() is none { continue }
+    if cross_checked(World { ..world, roots: [input(type)] }) is none { continue }
     stored = schemadoc.document(as_stored(world.declared), [input(type)])
     var value = sampler.value(type, 3) else continue
     other = sampler.value(one_of(edit sampler.rng, worlds.leaves), 0) else panic("a leaf has one")
-    if seed % 2 > 0 { values.alter(edit value, edit sampler.rng, other) }
+    if seed % 2 > 0 { samples.alter(edit value, edit sampler.rng, other) }
 
     holder = record("Holder", [field("held", type)])
     declared = world.declared + [holder.with_example(json.from_members([("held", value)]))]

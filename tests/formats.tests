@@ -5,9 +5,9 @@ import random
 import schemadoc {
   Declaration, Field, document, field, formatted_text, named, output, read_only, record,
 }
+import ./generators/choices { one_of }
 import ./helpers/refused { invalid_default, invalid_example, refusal_of }
-import ./validator { has_format }
-import ./worlds { one_of }
+import ./models/validator { has_format }
 
 fn trip_with(format: Str, days: Field) -> List<Declaration> {
   [formatted_text("Day", format), record("Trip", [days])]

@@ -2,7 +2,7 @@
 
 import random
 import schemadoc { Field, Refusal, case, field, input, named, patch }
-import ./worlds { World }
+import ./generators/worlds { World }
 
 type Mistake =
   | repeated_declaration

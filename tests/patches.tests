@@ -6,7 +6,7 @@ import schemadoc {
   output, patch, read_only, record, variant, write_only,
 }
 import ./helpers/written { names_in }
-import ./validator
+import ./models/validator
 
 fn declared() -> List<Declaration> {
   [

@@ -2,8 +2,9 @@
 
 import json { Tree }
 import schemadoc { Document, Root, input, output, patch }
-import ./reader { Reader }
-import ./worlds { World }
+import ./generators/worlds { World }
+import ./models/reader { Reader }
+import ./models/verdict { cross_checked }
 
 fn schema_of(published: Document, root: Root) -> Tree {
   published.schema_of(root) else panic("{root} is a root")
@@ -21,7 +22,7 @@ fn read_back(world: World, published: Document) -> Map<Root, Text> {
 
 test "every reference leads to the right shape, and every definition is used" (seed: u32) {
   world = worlds.world(seed)
-  published = world.publish() else return
+  published = cross_checked(world) else return
   references = Set.of(read_back(world, published).values())
   expect references.size == published.tree().at("$defs").entries().count()
 }
@@ -29,13 +30,13 @@ test "every reference leads to the right shape, and every definition is used" (s
 test "a view never mentions a field that it hides" (seed: u32, view: schemadoc.View) {
   var world = worlds.world(seed)
   world.roots.retain(root => root.view == view)
-  published = world.publish() else return
+  published = cross_checked(world) else return
   expect not published.json().contains(if view == :output { "secret" } else { "stamp" })
 }
 
 test "a type is split exactly when its views differ, whatever the roots are" (seed: u32) {
   var world = worlds.world(seed)
-  reached = read_back(world, world.publish() else return)
+  reached = read_back(world, cross_checked(world) else return)
   world.roots =
     reached.keys().flat_map(root => [input(root.type), output(root.type), patch(root.type)])
   both = schemadoc.document(world.declared, world.roots)
@@ -53,7 +54,7 @@ test "a patch is named for itself if it differs from its input, and otherwise fo
   seed: u32,
 ) {
   var world = worlds.world(seed)
-  types = read_back(world, world.publish() else return).keys().map(root => root.type)
+  types = read_back(world, cross_checked(world) else return).keys().map(root => root.type)
   world.roots = types.flat_map(type => [input(type), output(type), patch(type)])
   published = schemadoc.document(world.declared, world.roots)
   tree = published.tree()
@@ -74,19 +75,19 @@ test "a patch is named for itself if it differs from its input, and otherwise fo
 
 test "declaration order doesn't change the document" (seed: u32, order: u32) {
   world = worlds.world(seed)
-  expect worlds.shuffled(world, order).publish()?.json() == world.publish()?.json()
+  expect cross_checked(worlds.shuffled(world, order))?.json() == cross_checked(world)?.json()
 }
 
 test "marking fields create-only changes no input or output" (seed: u32) {
   var world = worlds.world(seed)
   world.roots.retain(root => root.view != :patch)
-  expect worlds.unmarked(world).publish()?.json() == world.publish()?.json()
+  expect cross_checked(worlds.unmarked(world))?.json() == cross_checked(world)?.json()
 }
 
 test "asking for patches renames and changes no other definition" (seed: u32) {
   world = worlds.world(seed)
   others = World { ..world, roots: world.roots.filter(root => root.view != :patch) }
-  (before, after) = (others.publish() else return, world.publish() else return)
+  (before, after) = (cross_checked(others) else return, cross_checked(world) else return)
   for root in others.roots { expect schema_of(after, root) == schema_of(before, root) }
 
   (old_tree, new_tree) = (before.tree(), after.tree())
@@ -97,7 +98,7 @@ test "asking for patches renames and changes no other definition" (seed: u32) {
 }
 
 test "the text reads back as the tree, whose roots and definitions are sorted" (seed: u32) {
-  published = worlds.world(seed).publish() else return
+  published = cross_checked(worlds.world(seed)) else return
   tree = published.tree()
   expect json.parse(published.json()).tree() == tree
   expect tree.get("$defs") is some(:object(members)) and members.names.is_sorted()
@@ -109,7 +110,7 @@ test "the text reads back as the tree, whose roots and definitions are sorted" (
 test "most worlds are accepted, and have plenty of both shared and split definitions" {
   var accepted = 0, shared = 0, split = 0
   for seed in 0..200 {
-    published = worlds.world(u32(seed)).publish() else continue
+    published = cross_checked(worlds.world(u32(seed))) else continue
     accepted += 1
     tree = published.tree()
     for member in tree.at("$defs").entries() {
@@ -129,7 +130,7 @@ test "among types that hold others, plenty of patches are shared and plenty aren
   var shared = 0, own = 0
   for seed in 0..200 {
     world = worlds.world(u32(seed))
-    published = world.publish() else continue
+    published = cross_checked(world) else continue
     tree = published.tree()
     for root, reference in read_back(world, published) {
       if root.view != :patch or not reader.follow(tree, reference).json().contains("$ref") {

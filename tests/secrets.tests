@@ -7,11 +7,11 @@ import schemadoc {
   Declaration, Field, Root, Type, View, case, document, field, named, output, read_only, record,
   variant, write_only,
 }
+import ./generators/choices { one_of }
 import ./helpers/declaring { giving }
 import ./helpers/refused { invalid_example, leaking_example, refusal_of }
 import ./helpers/written { examples_in }
-import ./reader
-import ./worlds { one_of }
+import ./models/reader
 
 const ann = `{"items": [{"login": "ann", "password": "hunter2"}]}`
 

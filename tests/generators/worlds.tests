@@ -1,11 +1,10 @@
 // Makes up small sets of declarations that refer to each other freely.
 
 import random
-import schemadoc { Body, Case, Declaration, Document, Field, Refusal, Root, Type, named }
-import ./filler
-import ./growth
-import ./helpers/refused { endless_default, refusal_of }
-import ./values { Sampler }
+import schemadoc { Body, Case, Declaration, Field, Refusal, Root, Type, named }
+import ../helpers/refused { refusal_of }
+import ./choices { one_of, some_of }
+import ./samples { Sampler }
 
 // These are chosen to look like the views' suffixes, the built-in types and each other's escapes.
 const type_names: List<Text> = [
@@ -50,23 +49,6 @@ pub fn world(seed: u32) -> World {
   wholes = roots + schemadoc.all_roots(declared)
   patches = wholes.filter(root => root.view == :input).map(root => schemadoc.patch(root.type))
   World { declared, roots: wholes + patches }
-}
-
-// Returns none if the world expands endlessly or has a default that never ends, which the package
-// and the models have to agree on.
-pub fn World.publish(self) -> Document? {
-  endless = @declared.map(each => each.name).filter(name => growth.is_endless(@declared, name))
-  if endless.is_empty() {
-    place = filler.endless_places(@declared, @roots).min()
-      else return schemadoc.document(@declared, @roots)
-    expect @refusal() == endless_default(place)
-    return none
-  }
-
-  // With no roots, the call ends even if the package misses the growth.
-  refusal = refusal_of(@declared, []) else panic("{endless} should have been refused")
-  expect refusal.reason == :endless_expansion and endless.has(refusal.place)
-  none
 }
 
 // The same world, with its declarations, cases, tags, fields and roots in another order.
@@ -133,17 +115,6 @@ fn default_some(edit fields: List<Field>, edit sampler: Sampler) {
       field.presence = :defaulted(value)
     }
   }
-}
-
-pub fn one_of<T: Copy + Owned>(edit rng: random.Rng, choices: [T]) -> T {
-  choices[rng.below(choices.size)]
-}
-
-fn some_of(edit rng: random.Rng, choices: [Text], count: Int) -> List<Text> {
-  var chosen = copy choices
-  rng.shuffle(edit chosen)
-  chosen.truncate(count)
-  chosen
 }
 
 type Maker { rng: random.Rng, names: List<Text>, arities: List<Int> }

@@ -3,7 +3,7 @@
 
 import json { Tree }
 import schemadoc { Declaration, Field, Root, Type }
-import ./reader
+import ../helpers/lookup
 
 // The places of the defaults that never end, in the instances that the roots lead to.
 pub fn endless_places(declared: [Declaration], roots: [Root]) -> List<Text> {
@@ -24,11 +24,11 @@ pub fn endless_places(declared: [Declaration], roots: [Root]) -> List<Text> {
 data Slot { place: Text, field: Field, tagged: (Text, Text)? }
 
 fn slots_of(declared: [Declaration], instance: Type) -> List<Slot> {
-  declaration = reader.declaration_of(declared, instance.head())
-  bindings = reader.bindings_of(declaration, instance.arguments())
+  declaration = lookup.declaration_of(declared, instance.head())
+  bindings = lookup.bindings_of(declaration, instance.arguments())
   body = declaration.body.map_fields(fields => fields.map(field => Field {
     ..field,
-    type: reader.bound(field.type, bindings),
+    type: lookup.bound(field.type, bindings),
   }))
 
   :variant(tag_field, cases) = body else return body.fields()

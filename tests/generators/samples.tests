@@ -3,8 +3,8 @@
 import json { Tree }
 import random
 import schemadoc { Declaration, Field, Type }
-import ./reader
-import ./worlds { one_of }
+import ../helpers/lookup
+import ./choices { one_of }
 
 pub data Sampler { rng: random.Rng, declared: List<Declaration>, is_whole: Bool = false }
 
@@ -38,8 +38,8 @@ fn Sampler.values(edit self, type: Type, depth: Int) -> List<Tree> {
 }
 
 fn Sampler.instance(edit self, name: Str, arguments: [Type], depth: Int) -> Tree? {
-  declaration = reader.declaration_of(@declared, name)
-  bindings = reader.bindings_of(declaration, arguments)
+  declaration = lookup.declaration_of(@declared, name)
+  bindings = lookup.bindings_of(declaration, arguments)
   match declaration.body {
     :record(fields) => @object(fields, bindings, depth)
     :variant(_, []) | :enumeration([]) => none
@@ -64,7 +64,7 @@ fn Sampler.object(edit self, fields: [Field], bindings: Map<Text, Type>, depth: 
     if field.access == :read_only and not @is_whole { continue }
     may_skip = if @is_whole { field.presence is :optional } else { field.presence is not :required }
     if may_skip and @rng.below(2) == 0 { continue }
-    _ = object.put(field.name, try @value(reader.bound(field.type, bindings), depth))
+    _ = object.put(field.name, try @value(lookup.bound(field.type, bindings), depth))
   }
 
   object

@@ -1,9 +1,8 @@
 // A slow model of endless expansion. The package looks for cycles among the parameters, whereas
 // this just keeps instantiating, and sees whether the arguments outgrow what a finite set allows.
 
-import schemadoc { Declaration, Type, field, named, record }
-import ./reader
-import ./worlds { World }
+import schemadoc { Declaration, Type, named }
+import ../helpers/lookup
 
 // A type, whose parts are given by their numbers since its size can double at each step. Only an
 // instance has a name. A list, a map and a nullable are alike here, and so are all the leaves.
@@ -16,7 +15,7 @@ pub fn is_endless(declared: [Declaration], name: Str) -> Bool {
   tallest = declared.flat_map(each => field_types(each).map(type => height(type))).max()
   limit = (declared.sum(each => each.parameters.size) + 2) * (tallest else 1)
 
-  start = named(name, reader.declaration_of(declared, name).parameters.map(_ => Type.text))
+  start = named(name, lookup.declaration_of(declared, name).parameters.map(_ => Type.text))
   var terms = Terms {}, seen = Set<Int>()
   var waiting: List<Int> = [terms.number_of(start, Map())]
   while waiting.pop() is some(number) {
@@ -24,7 +23,7 @@ pub fn is_endless(declared: [Declaration], name: Str) -> Bool {
     term = copy terms.all[number]
     if term.height > limit { return true }
     if term.name is some(head) {
-      declaration = reader.declaration_of(declared, head)
+      declaration = lookup.declaration_of(declared, head)
       var bindings = Map<Text, Int>()
       for at, parameter in declaration.parameters { bindings[parameter] = term.parts[at] }
       for type in field_types(declaration) { waiting.push(terms.number_of(type, bindings)) }
@@ -67,37 +66,3 @@ fn parts_of(type: Type) -> List<Type> {
 }
 
 fn height(type: Type) -> Int { 1 + (parts_of(type).map(part => height(part)).max() else 0) }
-
-// Every record with the parameters T and U that holds `held`, and passes two of a few arguments to
-// an A or a B.
-fn small_generics(name: Str, held: Type) -> List<Declaration> {
-  (t, u) = (Type.parameter("T"), Type.parameter("U"))
-  arguments: List<Type> = [
-    :text,
-    t,
-    u,
-    :list(t),
-    :nullable(u),
-    named("B", [u, :map(:text)]),
-    named("A", [:list(t), u]),
-  ]
-  ["A", "B"].flat_map(target => arguments.flat_map(first => arguments.map(second => {
-    record(name, [field("held", held), field("next", named(target, [first, second]))])
-      .generic(["T", "U"])
-  })))
-}
-
-test "each pair of small generics is refused exactly when its instances never end" {
-  roots = [schemadoc.output(named("A", [:integer, :boolean]))]
-  held: Type = each(Type.text, Type.parameter("T"), Type.list(:parameter("U")))
-  var accepted = 0, refused = 0
-  for a in small_generics("A", :text) {
-    for b in small_generics("B", held) {
-      // `publish` compares the package's verdict with the model's.
-      world = World { declared: [a, b], roots }
-      if world.publish() is none { refused += 1 } else { accepted += 1 }
-    }
-  }
-
-  expect accepted >= 1000 and refused >= 1000
-}

@@ -3,6 +3,7 @@
 
 import json { Tree }
 import schemadoc { Declaration, Field, Root, Type, View }
+import ../helpers/lookup { bindings_of, bound, declaration_of }
 
 pub data Reader {
   document: Tree,
@@ -164,27 +165,6 @@ fn removed_choices(edit schema: Tree, keyword: Str) -> List<Tree> {
 
   expect_member(edit schema, "not", json.from_members([]))
   []
-}
-
-pub fn declaration_of(declared: [Declaration], name: Str) -> Declaration {
-  declared.first_where(each => each.name == name) else panic("{name} is declared")
-}
-
-pub fn bindings_of(declaration: Declaration, arguments: [Type]) -> Map<Text, Type> {
-  var bindings = Map<Text, Type>()
-  for at, parameter in declaration.parameters { bindings[parameter] = arguments[at] }
-  bindings
-}
-
-pub fn bound(type: Type, bindings: Map<Text, Type>) -> Type {
-  match type {
-    :parameter(name) => bindings[name]
-    :list(inner) => :list(bound(inner, bindings))
-    :map(inner) => :map(bound(inner, bindings))
-    :nullable(inner) => :nullable(bound(inner, bindings))
-    :named(name, arguments) => :named(name, arguments.map(each => bound(each, bindings)))
-    else => type
-  }
 }
 
 pub fn follow(document: Tree, reference: Str) -> Tree {
