@@ -5,7 +5,7 @@ import random
 import schemadoc {
   Declaration, Field, document, field, formatted_text, named, output, read_only, record,
 }
-import ./generators/choices { one_of }
+import ./generators/typos { mistype }
 import ./helpers/refused { invalid_default, invalid_example, refusal_of }
 import ./models/validator { has_format }
 
@@ -100,18 +100,6 @@ test "a default's dates are checked, unless its field is read-only" {
   expect refusal_of(trip_with("date", field("days", type).defaulted(value)), roots)
     == invalid_default("Trip.days")
   expect document(trip_with("date", read_only("days", type).defaulted(value)), roots) succeeds
-}
-
-// Replaces, adds or drops one character. Most new ones are digits, which keep the text's outline.
-fn mistype(edit text: List<Char>, edit rng: random.Rng) {
-  typed =
-    one_of(edit rng, (if rng.below(3) > 0 { "0123456789" } else { "-+:.TtZz fFg\n٣é" }).char_list())
-  at = rng.below(text.size)
-  match rng.below(8) {
-    0 => text.insert(at + rng.below(2), typed)
-    1 => _ = text.remove(at)
-    else => text[at] = typed
-  }
 }
 
 test "a mistyped text is allowed exactly when a validator that checks formats accepts it" {

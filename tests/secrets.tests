@@ -4,10 +4,11 @@
 import json { Tree }
 import random
 import schemadoc {
-  Declaration, Field, Root, Type, View, case, document, field, named, output, read_only, record,
-  variant, write_only,
+  Declaration, Root, Type, View, case, document, field, named, output, read_only, record, variant,
+  write_only,
 }
 import ./generators/choices { one_of }
+import ./generators/typist { Typist, any_value }
 import ./helpers/declaring { giving }
 import ./helpers/refused { invalid_example, leaking_example, refusal_of }
 import ./helpers/written { examples_in }
@@ -75,70 +76,6 @@ test "of the generics that would show a secret, the name that sorts first is rep
 
   expect refusal_of(giving("Book", ann, declared(ann) + [book]), each(roots, roots.reversed()))
     == leaking_example("Book")
-}
-
-// Makes up types that a value fits, and notes the path of each member that they mark write-only.
-data Typist { rng: random.Rng, declared: List<Declaration> = [], secrets: Set<Text> = Set() }
-
-// Every value in `values` is at this path, since a list's items have one type.
-fn Typist.type_of(edit self, values: [Tree], path: Str) -> Type {
-  if @rng.below(12) == 0 { return :nullable(@type_of(values, path)) }
-  if @rng.below(12) == 0 { return :anything }
-  match values[0] {
-    :list(_) => :list(@type_of(values.flat_map(value => parts_of(value)), "{path}/item"))
-    :object(_) if @rng.below(12) == 0 => :map(:anything)
-    :object(members) => @declare(members.names, values, path)
-    else => :text
-  }
-}
-
-fn Typist.declare(edit self, names: [Text], objects: [Tree], path: Str) -> Type {
-  is_variant = names.has("kind") and @rng.below(2) == 0
-  var fields = List<Field>()
-  for name in names {
-    if is_variant and name == "kind" { continue }
-    type = @type_of(objects.map(object => object.at(name).tree()), "{path}/{name}")
-    is_secret = @rng.below(20) < (if name == "pin" { 18 } else { 1 })
-    if is_secret { @secrets.add("{path}/{name}") }
-    fields.push(
-      if is_secret {
-        write_only(name, type)
-      } else {
-        one_of(edit @rng, [
-          field(name, type),
-          read_only(name, type),
-          field(name, type).create_only(),
-        ])
-      }
-    )
-  }
-
-  name = "T{@declared.size}"
-  @declared.push(
-    if is_variant { variant(name, "kind", [case("a", fields)]) } else { record(name, fields) }
-  )
-
-  named(name)
-}
-
-fn parts_of(list: Tree) -> List<Tree> {
-  :list(items) = list else panic("the items of a list are alike")
-  items
-}
-
-fn any_value(edit rng: random.Rng, depth: Int) -> Tree {
-  if depth == 0 or rng.below(5) == 0 { return :text("a") }
-  if rng.below(4) == 0 {
-    return :list(List.filled(1 + rng.below(2), any_value(edit rng, depth)))
-  }
-
-  var object = json.from_members([])
-  for name in ["pin", "kind", "more"] {
-    if rng.below(3) == 0 { continue }
-    _ = object.put(name, any_value(edit rng, if name == "kind" { 0 } else { depth - 1 }))
-  }
-
-  object
 }
 
 fn paths_in(value: Tree, path: Str) -> List<Text> {
