@@ -1,37 +1,16 @@
 // Compares the check on defaults with what the published schema says of the same value.
 
-import random
-import schemadoc { Refusal, field, input, named, record }
-import ./generators/choices { one_of }
-import ./generators/samples { Sampler, alter }
-import ./generators/worlds
-import ./models/validator { accepts }
-import ./models/verdict { cross_checked }
+import schemadoc { field, record }
+import ./generators/candidates { candidate }
+import ./helpers/refused { invalid_default }
+import ./models/agreement { expect_agreement_with_validator }
 
 test "a default is allowed exactly when the input schema of its type accepts it" {
-  var allowed = 0, refused = 0
-  for seed in 0..300 {
-    world = worlds.world(u32(seed))
-    var sampler = Sampler { rng: random.new(seed), declared: world.declared }
-    type = one_of(edit sampler.rng, world.roots).type
-    published = cross_checked(worlds.World { ..world, roots: [input(type)] }) else continue
-    var value = sampler.value(type, 3) else continue
-    other = sampler.value(one_of(edit sampler.rng, worlds.leaves), 0) else panic("a leaf has one")
-    if seed % 4 > 0 { alter(edit value, edit sampler.rng, other) }
-
-    declared = world.declared + [record("Holder", [field("held", type).defaulted(value)])]
-    if accepts(published.tree(), published.tree(), value) {
-      expect schemadoc.document(declared, [input(named("Holder"))]) succeeds
-      allowed += 1
-    } else {
-      expect schemadoc.document(declared, [input(named("Holder"))]) fails Refusal {
-        place: "Holder.held",
-        reason: :invalid_default,
-      }
-
-      refused += 1
-    }
-  }
-
-  expect allowed >= 50 and refused >= 50
+  drawn = List.filled_by(300, seed => candidate(seed, is_whole: false, is_altered: seed % 4 > 0))
+  expect_agreement_with_validator(
+    drawn.filter_map(each => each),
+    judged_by: declared => copy declared,
+    holder_of: each => record("Holder", [field("held", each.type).defaulted(each.value)]),
+    refusal: invalid_default("Holder.held"),
+  )
 }

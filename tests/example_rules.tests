@@ -1,12 +1,12 @@
 // Tries the rules on examples for generated declarations.
 
 import json
-import random
-import schemadoc { Declaration, Refusal, View, field, input, named, record }
-import ./generators/choices { one_of }
-import ./generators/samples { Sampler }
+import schemadoc { Declaration, View, field, record }
+import ./generators/candidates { candidate }
 import ./generators/worlds { World }
 import ./helpers/lookup
+import ./helpers/refused { invalid_example }
+import ./models/agreement { expect_agreement_with_validator }
 import ./models/reader { Reader }
 import ./models/trimmer
 import ./models/validator { accepts }
@@ -83,38 +83,14 @@ fn as_stored(declared: [Declaration]) -> List<Declaration> {
 }
 
 test "an example is allowed exactly when the schema of a stored value accepts it" {
-  var allowed = 0, refused = 0
-  for seed in 0..400 {
-    world = worlds.world(u32(seed))
-
-    // Some values are as a caller would send them, so they may lack a field.
-    var sampler = Sampler {
-      rng: random.new(seed),
-      declared: world.declared,
-      is_whole: seed % 3 > 0,
-    }
-
-    type = one_of(edit sampler.rng, world.roots).type
-    if cross_checked(World { ..world, roots: [input(type)] }) is none { continue }
-    stored = schemadoc.document(as_stored(world.declared), [input(type)])
-    var value = sampler.value(type, 3) else continue
-    other = sampler.value(one_of(edit sampler.rng, worlds.leaves), 0) else panic("a leaf has one")
-    if seed % 2 > 0 { samples.alter(edit value, edit sampler.rng, other) }
-
-    holder = record("Holder", [field("held", type)])
-    declared = world.declared + [holder.with_example(json.from_members([("held", value)]))]
-    if accepts(stored.tree(), stored.tree(), value) {
-      expect schemadoc.document(declared, [input(named("Holder"))]) succeeds
-      allowed += 1
-    } else {
-      expect schemadoc.document(declared, [input(named("Holder"))]) fails Refusal {
-        place: "Holder",
-        reason: :invalid_example,
-      }
-
-      refused += 1
-    }
-  }
-
-  expect allowed >= 50 and refused >= 50
+  // Some values are as a caller would send them, so they may lack a field.
+  drawn =
+    List.filled_by(400, seed => candidate(seed, is_whole: seed % 3 > 0, is_altered: seed % 2 > 0))
+  expect_agreement_with_validator(
+    drawn.filter_map(each => each),
+    judged_by: as_stored,
+    holder_of: each => record("Holder", [field("held", each.type)])
+      .with_example(json.from_members([("held", each.value)])),
+    refusal: invalid_example("Holder"),
+  )
 }
