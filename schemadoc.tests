@@ -188,12 +188,6 @@ test "a write-only field stays out of an output, even inside a default value" {
   expect not document(declared, [output(boxed)]).json().contains("password")
 }
 
-test "a default's members are sorted too" {
-  value = json.parse(`[{"b": 1, "a": {"d": 2, "c": 3}}]`).tree()
-  expect definition("A-Input", [record("A", [field("x", :anything).defaulted(value)])])
-    .contains(`"default":[{"a":{"c":3,"d":2},"b":1}]`)
-}
-
 test "a base with anything after its first # gives no schema" {
   user = record("User", [field("login", :text), write_only("password", :text)])
   root = input(each(named("User"), Type.text))

@@ -20,7 +20,7 @@ MOST_GROWTH = 1.5 * LARGE / SMALL
 
 kinds = [f":{bulk}, :{spread}" for bulk in BULKS for spread in SPREADS]
 printed = subprocess.check_output(
-    ["stet", "eval", "tests/large_defaults.tests", "--cost"],
+    ["stet", "eval", "tests/work.tests", "--cost"],
     input="".join(f"is_published({kind}, each({SMALL}, {LARGE}))\n" for kind in kinds),
     text=True,
 )

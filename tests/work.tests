@@ -4,7 +4,7 @@
 import json { Tree }
 import schemadoc { Declaration, Field, case, enumeration, field, named, record, variant }
 
-// What there's a lot of in the type that they are values of.
+// What the large type has a lot of.
 type Bulk =
   | required_fields
   | optional_fields
@@ -15,6 +15,7 @@ type Bulk =
   | case_fields
   | tags
 
+// Where the large type's values go. The first two are defaults.
 type Spread = one_list | many_fields | one_example | many_examples
 
 // A declaration named Large, and some values of it. Both grow in proportion to `size`.
