@@ -1,4 +1,5 @@
-// Which generics are refused because their instances never end. src/expansion.tests has examples.
+// Which generics are refused because their instances never end. src/expansion.tests has single
+// cases.
 
 import schemadoc { Declaration, Type, field, named, record }
 import ./generators/worlds { World }

@@ -1,12 +1,15 @@
-// Examples of what a patch accepts, and of which definitions it needs.
+// What a patch accepts, and which definitions it needs.
 
 import json
 import schemadoc {
   Declaration, Document, Root, Type, all_roots, case, document, enumeration, field, input, named,
   output, patch, read_only, record, variant, write_only,
 }
-import ./helpers/written { names_in }
+import ./generators/worlds { World }
+import ./helpers/written { names_in, schema_of }
+import ./models/reader { read_back }
 import ./models/validator
+import ./models/verdict { cross_checked }
 
 fn declared() -> List<Declaration> {
   [
@@ -184,4 +187,64 @@ test "a patch is compared only with its input, so it may be just like the output
   expect names_in(published) == ["Key-Output", "Key-Patch"]
   expect published.tree().at("$defs").at(each("Key-Output", "Key-Patch")).json()
     == `{"type":"object","properties":{},"additionalProperties":false}`
+}
+
+test "a patch is named for itself if it differs from its input, and otherwise for that" (
+  seed: u32,
+) {
+  var world = worlds.world(seed)
+  types = read_back(world, cross_checked(world) else return).keys().map(root => root.type)
+  world.roots = types.flat_map(type => [input(type), output(type), patch(type)])
+  published = document(world.declared, world.roots)
+  tree = published.tree()
+  for type in types {
+    (sent, patched) = (schema_of(published, input(type)), schema_of(published, patch(type)))
+    var met = Set<(Text, Text)>()
+    if reader.are_equivalent(tree, sent, patched, edit met) {
+      expect patched == sent
+      continue
+    }
+
+    reference = sent.at("$ref").text()
+    is_split = sent != schema_of(published, output(type))
+    stem = if is_split { reference.trim_suffix("-Input") } else { reference[..] }
+    expect patched.at("$ref").text() == "{stem}-Patch"
+  }
+}
+
+test "marking fields create-only changes no input or output" (seed: u32) {
+  var world = worlds.world(seed)
+  world.roots.retain(root => root.view != :patch)
+  expect cross_checked(worlds.unmarked(world))?.json() == cross_checked(world)?.json()
+}
+
+test "asking for patches renames and changes no other definition" (seed: u32) {
+  world = worlds.world(seed)
+  others = World { ..world, roots: world.roots.filter(root => root.view != :patch) }
+  (before, after) = (cross_checked(others) else return, cross_checked(world) else return)
+  for root in others.roots { expect schema_of(after, root) == schema_of(before, root) }
+
+  (old_tree, new_tree) = (before.tree(), after.tree())
+  for member in old_tree.at("$defs").entries() {
+    expect new_tree.at("$defs").at(member.name).json()
+      == old_tree.at("$defs").at(member.name).json()
+  }
+}
+
+test "among types that hold others, plenty of patches are shared and plenty aren't" {
+  var shared = 0, own = 0
+  for seed in 0..200 {
+    world = worlds.world(u32(seed))
+    published = cross_checked(world) else continue
+    tree = published.tree()
+    for root, reference in read_back(world, published) {
+      if root.view != :patch or not reader.follow(tree, reference).json().contains("$ref") {
+        continue
+      }
+
+      if reference.ends_with("-Patch") { own += 1 } else { shared += 1 }
+    }
+  }
+
+  expect shared >= 20 and own >= 200
 }

@@ -3,6 +3,10 @@
 import json { Tree }
 import schemadoc { Declaration, Document, Root }
 
+pub fn schema_of(published: Document, root: Root) -> Tree {
+  published.schema_of(root) else panic("{root} is a root")
+}
+
 pub fn names_in(published: Document) -> List<Text> {
   published.tree().at("$defs").entries().map(member => copy member.name)
 }

@@ -2,10 +2,22 @@
 // code with the package, and knows nothing of how definitions are named or shared.
 
 import json { Tree }
-import schemadoc { Declaration, Field, Root, Type, View }
+import schemadoc { Declaration, Document, Field, Root, Type, View }
+import ../generators/worlds { World }
 import ../helpers/lookup { bindings_of, bound, declaration_of }
+import ../helpers/written { schema_of }
 
-pub data Reader {
+// Checks each root's schema, and returns the reference of each instance and view that they reach.
+pub fn read_back(world: World, published: Document) -> Map<Root, Text> {
+  var client = Reader { document: json.parse(published.json()).tree(), declared: world.declared }
+  for root in world.roots {
+    client.expect_schema(schema_of(published, root), root.type, root.view)
+  }
+
+  client.reached
+}
+
+data Reader {
   document: Tree,
   declared: List<Declaration>,
   reached: Map<Root, Text> = Map(),  // The reference that was followed for each instance and view
@@ -13,7 +25,7 @@ pub data Reader {
 
 // Expects the schema, and all that it refers to, to describe exactly this view of the type. Each
 // keyword is removed as it's checked, and none may be left.
-pub fn Reader.expect_schema(edit self, take schema: Tree, type: Type, view: View) {
+fn Reader.expect_schema(edit self, take schema: Tree, type: Type, view: View) {
   match type {
     :boolean | :integer | :number => expect_text(edit schema, "type", "{type}")
     :text => expect_text(edit schema, "type", "string")
