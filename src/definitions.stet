@@ -1,6 +1,8 @@
 // Decides which definitions a document has, and what each is called. All that's left after this is
 // to write them as JSON.
 
+part proofs/definitions
+
 import json { Tree }
 import ./catalog { Catalog }
 import ./declarations { Body }
@@ -92,76 +94,80 @@ pub fn Definitions.new(
 
   claim every key, definition in result.entries { is_illustrated(catalog, bodies, key, definition) }
 
-  // Only a patch refers to a patch, so a document with none needn't look for their differences.
-  has_patch = starts.any(start => start.view == :patch)
-  split = Split {
-    outputs: splitting.split_instances(bodies, :output),
-    patches: if has_patch { splitting.split_instances(bodies, :patch) } else { Set() },
-  }
-
-  var entries = Map<TypeView, Definition>(), waiting = copy starts
-  while waiting.pop() is some(key) {
-    invariant every start in starts { entries.has(start) or waiting.has(start) }
-    invariant every done, definition in entries {
-      every next: TypeView {
-        if body_refers(definition.body, done.view, next) { entries.has(next) or waiting.has(next) }
-      }
-    }
-
-    invariant has_patch or waiting.all(next => next.view != :patch)
-    invariant has_patch or every done, _ in entries { done.view != :patch }
-
-    invariant every done, definition in entries {
-      bodies.get(done.type) is some(whole) and views.is_view_of(definition.body, whole, done.view)
-    }
-
-    invariant every done, definition in entries { follows_split(done, definition, split, bodies) }
-    invariant every _, definition in entries { definition.body.is_unambiguous() }
-    invariant every done, definition in entries { is_described(catalog, done, definition) }
-    invariant every done, definition in entries {
-      shown_in = named_view(done, split) else :output
-      examples.in_view(done.type, shown_in) returns _
-        and identical(definition.example, examples.in_view(done.type, shown_in))
-    }
-
-    if entries.has(key) { continue }
-    body = views.in_view(bodies[key.type], key.view)
-    waiting.append(references_in(body, key.view))
-    named_for = named_view(key, split)
-    entries[key] = Definition {
-      name: names.definition_name(key.type, named_for),
-      description: catalog.declarations[key.type.head()].description,
-      body,
-      example: examples.in_view(key.type, named_for else :output),
-    }
-  }
-
-  // The prover finds this by itself, but only after a long search.
-  prove every key, definition in entries { is_named_for_a_difference(key, definition, bodies) } by {
-    suffix_is_justified(key, definition, split, bodies)
-  }
-
-  prove every key, definition in entries {
-    if definition.example is some(example) {
-      not has_hidden_field(bodies, example, key.type, key.view)
-    }
-  } by {
-    if definition.example is some(example) { example_suits_each_view(key, example, split, bodies) }
-  }
-
-  proof namesakes_are_alike(catalog, bodies, split, entries)
+  split = Split.new(bodies, has_patch: starts.any(start => start.view == :patch))
+  definer = Definer { catalog, bodies, examples, split }
+  entries = definer.define_all(starts)
+  proof entries_are_sound(definer, entries)
   Definitions { entries }
 }
 
 // The instances whose output differs from their input, and those whose patch does.
 data Split { outputs: Set<Type>, patches: Set<Type> }
 
+// Only a patch refers to a patch, so a document with none needn't look for their differences.
+fn Split.new(bodies: Map<Type, Body>, has_patch: Bool) -> Split {
+  Split {
+    outputs: splitting.split_instances(bodies, :output),
+    patches: if has_patch { splitting.split_instances(bodies, :patch) } else { Set() },
+  }
+}
+
 // The view that a definition's name gives, which is none if the input and the output share it. A
 // patch that doesn't differ has its input's name.
-fn named_view(key: TypeView, split: Split) -> View? {
-  if key.view == :patch and split.patches.has(key.type) { return :patch }
-  if not split.outputs.has(key.type) { return none }
+fn Split.named_view(self, key: TypeView) -> View? {
+  if key.view == :patch and @patches.has(key.type) { return :patch }
+  if not @outputs.has(key.type) { return none }
   if key.view == :output { :output } else { :input }
+}
+
+// The view whose example a definition shows. Entries with one name are written once, so the name
+// has to decide this. Where the input and the output share it, neither hides anything of this
+// instance. It's then the output's example, since only that one is also kept clear of the
+// write-only fields of the generic's other instances.
+fn example_view(named_view: View?) -> View { named_view else :output }
+
+// All that a definition is made from.
+type Definer {
+  catalog: read Catalog,
+  bodies: read Map<Type, Body>,
+  examples: read Examples,
+  split: Split,
+}
+
+// Follows the references from these views of instances, and defines each view that it meets.
+fn Definer.define_all(self, starts: [TypeView]) -> Map<TypeView, Definition> {
+  proved require @is_sound()
+  proved require starts.all(start => @covers(start.view))
+  claim every start in starts { result.has(start) }
+  claim has_all_references(result, [])
+  claim every key, definition in result { @covers(key.view) and @gives(key, definition) }
+
+  var entries = Map<TypeView, Definition>(), waiting = copy starts
+  while waiting.pop() is some(key) {
+    invariant every start in starts { entries.has(start) or waiting.has(start) }
+    invariant has_all_references(entries, waiting), waiting.all(next => @covers(next.view))
+    invariant every done, definition in entries { @covers(done.view) and @gives(done, definition) }
+
+    if entries.has(key) { continue }
+    definition = @define(key)
+    waiting.append(references_in(definition.body, key.view))
+    entries[key] = definition
+  }
+
+  entries
+}
+
+fn Definer.define(self, key: TypeView) -> Definition {
+  proved require @is_sound(), @covers(key.view)
+  claim @gives(key, result)
+
+  named_view = @split.named_view(key)
+  Definition {
+    name: names.definition_name(key.type, named_view),
+    description: @catalog.declarations[key.type.head()].description,
+    body: views.in_view(@bodies[key.type], key.view),
+    example: @examples.in_view(key.type, example_view(named_view)),
+  }
 }
 
 // Whether a type, in this view, is written with a reference to this entry.
@@ -223,25 +229,6 @@ pub spec fn is_illustrated(
   }
 }
 
-spec fn follows_split(
-  key: TypeView,
-  definition: Definition,
-  split: Split,
-  bodies: Map<Type, Body>,
-) -> Bool {
-  definition.name.bytes == names.name_of(key.type, named_view(key, split))
-    and bodies.get(key.type) is some(body)
-    and (split.sets_apart(key) or identical(definition.body, views.input_of(body)))
-}
-
-spec fn Split.sets_apart(self, key: TypeView) -> Bool {
-  match key.view {
-    :input => false
-    :output => @outputs.has(key.type)
-    :patch => @patches.has(key.type)
-  }
-}
-
 spec fn are_alike(entries: Map<TypeView, Definition>, a: TypeView, b: TypeView) -> Bool {
   identical(a.type, b.type)
     and entries.get(a) is some(first)
@@ -272,88 +259,5 @@ spec fn is_fit_for(view: View, body: Body) -> Bool {
           field.access != :read_only and not field.is_create_only and field.presence is :optional
       }
     }
-  }
-}
-
-proof fn suffix_is_justified(
-  key: TypeView,
-  definition: Definition,
-  split: Split,
-  bodies: Map<Type, Body>,
-) {
-  require definition.name.bytes == names.name_of(key.type, named_view(key, split))
-  require splitting.is_justified(split.outputs.keys(), bodies, :output)
-  require splitting.is_justified(split.patches.keys(), bodies, :patch)
-  claim is_named_for_a_difference(key, definition, bodies)
-}
-
-proof fn example_suits_each_view(
-  key: TypeView,
-  example: Tree,
-  split: Split,
-  bodies: Map<Type, Body>,
-) {
-  require splitting.covers_differences(split.outputs, bodies, :output)
-  require key.view != :patch or splitting.covers_differences(split.patches, bodies, :patch)
-  require key.type is :named(_, _)
-  require not has_hidden_field(bodies, example, key.type, named_view(key, split) else :output)
-  claim not has_hidden_field(bodies, example, key.type, key.view)
-
-  if has_hidden_field(bodies, example, key.type, key.view) {
-    if key.view == :patch {
-      values.shared_view_hides_no_more(bodies, split.patches, example, key.type, :patch, :input)
-    }
-
-    values.shared_view_hides_no_more(bodies, split.outputs, example, key.type, :input, :output)
-  }
-}
-
-proof fn namesakes_are_alike(
-  catalog: Catalog,
-  bodies: Map<Type, Body>,
-  split: Split,
-  entries: Map<TypeView, Definition>,
-) {
-  require splitting.covers_differences(split.outputs, bodies, :output)
-  require splitting.covers_differences(split.patches, bodies, :patch)
-    or every key, _ in entries { key.view != :patch }
-  require every key, definition in entries {
-    catalog.is_concrete(key.type)
-      and follows_split(key, definition, split, bodies)
-      and is_described(catalog, key, definition)
-      and every next: TypeView {
-        if body_refers(definition.body, key.view, next) { entries.has(next) }
-      }
-  }
-
-  require every a, first in entries {
-    every b, second in entries {
-      if identical(a.type, b.type) and named_view(a, split) == named_view(b, split) {
-        identical(first.example, second.example)
-      }
-    }
-  }
-
-  claim every a, _ in entries {
-    every b, _ in entries {
-      if entries[a].name == entries[b].name { are_alike(entries, a, b) }
-    }
-  }
-
-  prove every a, _ in entries {
-    every b, _ in entries {
-      if entries[a].name == entries[b].name {
-        identical(a.type, b.type)
-          and (a.view == b.view or not (split.sets_apart(a) or split.sets_apart(b)))
-      }
-    }
-  } by {
-    names.names_are_unique(
-      catalog.declarations,
-      a.type,
-      named_view(a, split),
-      b.type,
-      named_view(b, split),
-    )
   }
 }
