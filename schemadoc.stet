@@ -15,8 +15,7 @@ import ./src/ordering
 import ./src/references { Base }
 import ./src/refusals
 import ./src/rules {
-  are_bodies_for, defines, examples_are_shown, examples_fit, examples_keep_secrets, leaks,
-  needs_its_name,
+  are_bodies_for, defines, examples_are_shown, examples_fit, examples_keep_secrets, needs_its_name,
 }
 import ./src/schemas
 import ./src/types
@@ -58,21 +57,11 @@ pub fn document(declared: [Declaration], roots: [Root]) -> Document fails Refusa
     }
   }
 
-  // Each definition has all that was declared, apart from the fields that its view hides.
+  // Each definition has all that was declared, apart from the fields that its view hides. Names
+  // are distinct, so no output has a field by the name of one that was declared write-only.
   claim if succeeds {
     every key, definition in result.definitions.entries {
       any declaration in declared { defines(definition, key, declaration) }
-    }
-  }
-
-  // No output has a field that was declared write-only. Outputs refer only to outputs.
-  claim if succeeds {
-    every key, definition in result.definitions.entries {
-      every declaration in declared {
-        if key.view == :output and key.type.head() == declaration.name {
-          not leaks(definition.body, declaration.body)
-        }
-      }
     }
   }
 

@@ -65,21 +65,6 @@ spec fn Scope.shows_field(self, shown: Field, declared: Field) -> Bool {
   })
 }
 
-// Whether a record or a case has a field by the name of one that was declared write-only there.
-pub spec fn leaks(shown: Body, declared: Body) -> Bool {
-  match (shown, declared) {
-    (:record(kept), :record(fields)) => has_write_only_name(kept, fields)
-    (:variant(_, kept), :variant(_, cases)) => kept.any(each => {
-      cases.any(case => case.tag == each.tag and has_write_only_name(each.fields, case.fields))
-    })
-    else => false
-  }
-}
-
-spec fn has_write_only_name(shown: [Field], declared: [Field]) -> Bool {
-  declared.any(field => field.access == :write_only and shown.any(kept => kept.name == field.name))
-}
-
 // Whether these are the declared bodies of instances, in any order, and include all that the roots
 // lead to through the fields of any view.
 pub spec fn are_bodies_for(

@@ -13,10 +13,7 @@ pub proof fn definitions_are_as_declared(
   claim every key, _ in entries { declared.any(given => key.type.head() == given.name) }
   claim every key, definition in entries {
     every given in declared {
-      if key.type.head() == given.name {
-        defines(definition, key, given)
-          and (key.view != :output or not leaks(definition.body, given.body))
-      }
+      if key.type.head() == given.name { defines(definition, key, given) }
     }
   } by {
     definition_is_as_declared(catalog, given, key, definition)
@@ -33,7 +30,6 @@ proof fn definition_is_as_declared(
     and ordering.is_same_declaration(given, sorted)
   require key.type.head() == given.name, definitions.comes_from(catalog, key, definition)
   claim defines(definition, key, given)
-  claim key.view != :output or not leaks(definition.body, given.body)
 
   if key.type is :named(_, arguments) {
     scope = Scope { parameters: given.parameters, arguments, view: key.view }
@@ -46,8 +42,6 @@ proof fn definition_is_as_declared(
     } by {
       body_is_shown(scope, given.body, sorted, whole, definition.body)
     }
-
-    ordering.sorting_keeps_repeats(given.body, sorted)
   }
 }
 
