@@ -14,9 +14,7 @@ import ./src/instances
 import ./src/ordering
 import ./src/references { Base }
 import ./src/refusals
-import ./src/rules {
-  are_bodies_for, defines, examples_are_shown, examples_fit, examples_keep_secrets, needs_its_name,
-}
+import ./src/rules { defines, examples_are_sound, needs_its_name }
 import ./src/schemas
 import ./src/types
 import ./src/views
@@ -73,16 +71,9 @@ pub fn document(declared: [Declaration], roots: [Root]) -> Document fails Refusa
     }
   }
 
-  // Each example that the roots lead to is a whole value of its type, in each instance. Each of
-  // the type's definitions has one, with no field that its view hides, at any depth. An output's
-  // has no field that another instance of its generic marks write-only, either.
+  // Each example fits its type, and each definition shows only what its view may of it.
   claim if succeeds {
-    any bodies: Map<Type, Body> {
-      are_bodies_for(bodies, declared, roots)
-        and examples_fit(bodies, declared)
-        and examples_are_shown(result.definitions.entries, bodies, declared)
-        and examples_keep_secrets(result.definitions.entries, bodies)
-    }
+    examples_are_sound(result.definitions.entries, declared, roots)
   }
 
   catalog = Catalog.new(declared)
@@ -91,7 +82,8 @@ pub fn document(declared: [Declaration], roots: [Root]) -> Document fails Refusa
   published
 }
 
-// Both arguments are sorted. That order is ignored is proved without looking inside this function.
+// Both arguments are sorted, so nothing here can depend on the author's order. It has no list of
+// declarations either, so its claims are about any list that gives this catalog.
 fn publish(catalog: Catalog, roots: [Root]) -> Document fails Refusal {
   claim if succeeds { roots.all(root => catalog.is_concrete(root.type)) }
   claim if succeeds {
@@ -117,12 +109,7 @@ fn publish(catalog: Catalog, roots: [Root]) -> Document fails Refusal {
   claim if succeeds {
     every declared: List<Declaration> {
       if catalog.is_catalog_of(declared) {
-        any found: Map<Type, Body> {
-          are_bodies_for(found, declared, roots)
-            and examples_fit(found, declared)
-            and examples_are_shown(result.definitions.entries, found, declared)
-            and examples_keep_secrets(result.definitions.entries, found)
-        }
+        examples_are_sound(result.definitions.entries, declared, roots)
       }
     }
   }
@@ -139,10 +126,7 @@ fn publish(catalog: Catalog, roots: [Root]) -> Document fails Refusal {
   defined = Definitions.new(catalog, bodies, examples, starts)
   prove every declared: List<Declaration> {
     if catalog.is_catalog_of(declared) {
-      are_bodies_for(bodies, declared, roots)
-        and examples_fit(bodies, declared)
-        and examples_are_shown(defined.entries, bodies, declared)
-        and examples_keep_secrets(defined.entries, bodies)
+      rules.examples_are_sound_in(bodies, defined.entries, declared, roots)
     }
   }
 

@@ -65,9 +65,32 @@ spec fn Scope.shows_field(self, shown: Field, declared: Field) -> Bool {
   })
 }
 
+// Whether each example that the roots lead to is a whole value of its type, in each instance, and
+// each of the type's definitions has one, with no field that its view hides at any depth. An
+// output's also has no field that another instance of its generic marks write-only.
+pub spec fn examples_are_sound(
+  entries: Map<TypeView, Definition>,
+  declared: [Declaration],
+  roots: [TypeView],
+) -> Bool {
+  any bodies: Map<Type, Body> { examples_are_sound_in(bodies, entries, declared, roots) }
+}
+
+pub spec fn examples_are_sound_in(
+  bodies: Map<Type, Body>,
+  entries: Map<TypeView, Definition>,
+  declared: [Declaration],
+  roots: [TypeView],
+) -> Bool {
+  are_bodies_for(bodies, declared, roots)
+    and examples_fit(bodies, declared)
+    and examples_are_shown(entries, bodies, declared)
+    and examples_keep_secrets(entries, bodies)
+}
+
 // Whether these are the declared bodies of instances, in any order, and include all that the roots
 // lead to through the fields of any view.
-pub spec fn are_bodies_for(
+spec fn are_bodies_for(
   bodies: Map<Type, Body>,
   declared: [Declaration],
   roots: [TypeView],
@@ -88,7 +111,7 @@ spec fn is_body_of(body: Body, instance: Type, given: Declaration) -> Bool {
   }
 }
 
-pub spec fn examples_fit(bodies: Map<Type, Body>, declared: [Declaration]) -> Bool {
+spec fn examples_fit(bodies: Map<Type, Body>, declared: [Declaration]) -> Bool {
   every instance, _ in bodies {
     every given in declared {
       if given.name == instance.head() and given.example is some(example) {
@@ -100,7 +123,7 @@ pub spec fn examples_fit(bodies: Map<Type, Body>, declared: [Declaration]) -> Bo
 
 // Whether each definition has an example just if its declaration does, and none has a field that
 // its view hides.
-pub spec fn examples_are_shown(
+spec fn examples_are_shown(
   entries: Map<TypeView, Definition>,
   bodies: Map<Type, Body>,
   declared: [Declaration],
@@ -115,10 +138,7 @@ pub spec fn examples_are_shown(
 }
 
 // Whether no output's example has a field that's write-only in any instance of its declaration.
-pub spec fn examples_keep_secrets(
-  entries: Map<TypeView, Definition>,
-  bodies: Map<Type, Body>,
-) -> Bool {
+spec fn examples_keep_secrets(entries: Map<TypeView, Definition>, bodies: Map<Type, Body>) -> Bool {
   every key, definition in entries {
     if key.view == :output and definition.example is some(example) {
       values.keeps_secrets(bodies, example, key.type.head())
