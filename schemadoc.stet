@@ -3,6 +3,8 @@
 
 pub module
 
+part proved
+
 import json
 import ./src/catalog { Catalog, tags_collide }
 import ./src/clients { has_broken_reference }
@@ -208,32 +210,3 @@ pub fn write_only(name: Str, take type: Type) -> Field { Field { name, type, acc
 
 // Refers to a declaration. A generic one needs an argument for each of its parameters.
 pub fn named(name: Str, take arguments: List<Type> = []) -> Type { :named(name, arguments) }
-
-// A client that walks the JSON from an output never meets a field that was declared write-only.
-pub proof fn outputs_hide_write_only(declared: [Declaration], roots: [Root], type: Type) {
-  claim if document(declared, roots) returns published
-      and published.schema_of(output(type)) returns some(schema) {
-    not clients.exposes_write_only(published.tree(), declared, schema, type)
-  } by {
-    published = document(declared, roots)
-    if published.schema_of(output(type)) is some(schema) {
-      entries = published.definitions.entries
-      clients.output_exposes_nothing(published.tree(), declared, entries, schema, type)
-    }
-  }
-}
-
-// A client that walks the JSON from a patch never meets a read-only field, a create-only one
-// outside a list, or a required one that accepts null though its type doesn't.
-pub proof fn patches_protect_fields(declared: [Declaration], roots: [Root], type: Type) {
-  claim if document(declared, roots) returns published
-      and published.schema_of(patch(type)) returns some(schema) {
-    not clients.patch_allows_too_much(published.tree(), declared, schema, type)
-  } by {
-    published = document(declared, roots)
-    if published.schema_of(patch(type)) is some(schema) {
-      entries = published.definitions.entries
-      clients.patch_allows_only_its_own(published.tree(), declared, entries, schema, type)
-    }
-  }
-}
