@@ -6,12 +6,12 @@ part proofs/definitions
 import json { Tree }
 import ./catalog { Catalog }
 import ./declarations { Body }
+import ./example_terms { has_hidden_field, keeps_secrets }
 import ./examples { Examples }
 import ./instances
 import ./names
 import ./splitting
 import ./types { Type }
-import ./values { has_hidden_field, keeps_secrets }
 import ./views { View }
 
 pub data TypeView { type: Type, view: View }

@@ -4,10 +4,10 @@
 import json { Tree }
 import ./catalog { Catalog }
 import ./declarations { Body }
+import ./example_terms { has_hidden_field, is_whole, keeps_secrets }
 import ./refusals { Refusal }
 import ./shapes { Members, Shape, fits, indexes, shapes_of }
 import ./types { Type }
-import ./values { has_hidden_field, is_whole, keeps_secrets }
 import ./views { View }
 
 // Each of `wholes` fits its instance, and has its members sorted. `outputs` goes by the name of the

@@ -1,14 +1,14 @@
-// Judges whether a string is in one of JSON Schema's formats.
+// Judges whether a string is in one of JSON Schema's formats. format_grammar.stet specifies it.
 
 import time
 import uuid
-import ./values
+import ./format_grammar
 
 const digits = ascii_set("0123456789")
 
 // Only three formats are checked, and any other takes every string.
 pub fn has_format(text: [u8], format: Str) -> Bool {
-  claim result == values.is_in_format(text, format)
+  claim result == format_grammar.is_in_format(text, format)
 
   match format {
     "date" => time.Date.parse(text) is not none
@@ -21,7 +21,7 @@ pub fn has_format(text: [u8], format: Str) -> Bool {
 // `time.parse` won't do. It takes a space for the T and an offset such as +0530, which validators
 // reject, and it allows a 60th second on only two days of the year.
 fn is_date_time(text: [u8]) -> Bool {
-  claim result == values.is_date_time(text)
+  claim result == format_grammar.is_date_time(text)
 
   if text.size < 20 { return false }
   has_fraction = text[19] == '.' and text.get(20) is some('0'..='9')

@@ -6,12 +6,12 @@ part proofs/rules
 import ./catalog { Catalog }
 import ./declarations { Body, Case, Declaration, Field }
 import ./definitions { Definition, TypeView }
+import ./example_terms
 import ./instances
 import ./names { name_of }
 import ./ordering
 import ./splitting
 import ./types { Type }
-import ./values
 import ./views { View }
 
 // Whether the definition is this view of this instance of the declaration, in any order.
@@ -115,7 +115,7 @@ spec fn examples_fit(bodies: Map<Type, Body>, declared: [Declaration]) -> Bool {
   every instance, _ in bodies {
     every given in declared {
       if given.name == instance.head() and given.example is some(example) {
-        values.is_whole(bodies, example, instance)
+        example_terms.is_whole(bodies, example, instance)
       }
     }
   }
@@ -131,7 +131,8 @@ spec fn examples_are_shown(
   every key, definition in entries {
     is_given = declared.any(given => given.name == key.type.head() and given.example is not none)
     bodies.has(key.type) and match definition.example {
-      some(example) => is_given and not values.has_hidden_field(bodies, example, key.type, key.view)
+      some(example) =>
+        is_given and not example_terms.has_hidden_field(bodies, example, key.type, key.view)
       none => not is_given
     }
   }
@@ -141,7 +142,7 @@ spec fn examples_are_shown(
 spec fn examples_keep_secrets(entries: Map<TypeView, Definition>, bodies: Map<Type, Body>) -> Bool {
   every key, definition in entries {
     if key.view == :output and definition.example is some(example) {
-      values.keeps_secrets(bodies, example, key.type.head())
+      example_terms.keeps_secrets(bodies, example, key.type.head())
     }
   }
 }

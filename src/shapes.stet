@@ -2,9 +2,9 @@
 
 import json { Tree }
 import ./declarations { Body, Field, Presence }
+import ./example_terms { is_whole, is_whole_object }
 import ./formats { has_format }
 import ./types { Type }
-import ./values { is_whole, is_whole_object }
 import ./views
 
 // The values of an instance. It's worked out once, and indexed by name, so the time that a value

@@ -111,10 +111,14 @@ proof fn example_suits_each_view(
 
   if has_hidden_field(bodies, example, key.type, key.view) {
     if key.view == :patch {
-      values.shared_view_hides_no_more(bodies, split.patches, example, key.type, :patch, :input)
+      example_terms.shared_view_hides_no_more(
+        bodies, split.patches, example, key.type, :patch, :input,
+      )
     }
 
-    values.shared_view_hides_no_more(bodies, split.outputs, example, key.type, :input, :output)
+    example_terms.shared_view_hides_no_more(
+      bodies, split.outputs, example, key.type, :input, :output,
+    )
   }
 }
 

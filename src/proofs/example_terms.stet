@@ -2,7 +2,7 @@
 // output's has the output's. That's safe, since the view then hides no more than the other does, at
 // any depth.
 
-part of values
+part of example_terms
 
 pub proof fn shared_view_hides_no_more(
   bodies: Map<Type, Body>,
