@@ -20,30 +20,48 @@ pub fn Examples.new(catalog: Catalog, bodies: Map<Type, Body>) -> Examples fails
   claim (succeeds or fails Refusal { reason: :leaking_example, .. }) == all_fit(catalog, bodies)
   claim if succeeds { result.are_of(catalog, bodies) }
 
-  var wholes = Map<Type, Tree>()
-  for instance, _ in bodies {
-    invariant every other: Type {
-      is_done = bodies.has(other) and not _rest.has(other)
-      identical(wholes.get(other), if is_done { given_for(catalog, other) } else { none })
-    }
-
-    if catalog.declarations[instance.head()].example is some(whole) { wholes[instance] = whole }
-  }
-
+  var wholes = given_examples(catalog, bodies)
   shapes = if wholes.is_empty() { Map<Type, Shape>() } else { shapes_of(bodies, :whole) }
-  wrong = wholes.keys().filter(instance => not fits(shapes, wholes[instance], instance))
-  if wrong.map(instance => "{instance}").min() is some(place) {
-    fail Refusal { place, reason: :invalid_example }
-  }
-
+  check_each_fits(shapes, wholes)
   for _, edit whole in wholes { whole.sort() }
-  outputs = outputs_of(shapes, wholes)
+  outputs = outputs_without_leaks(shapes, wholes)
   Examples { shapes, wholes, outputs }
 }
 
+// The example of each instance whose declaration has one.
+fn given_examples(catalog: Catalog, bodies: Map<Type, Body>) -> Map<Type, Tree> {
+  claim every instance: Type {
+    identical(
+      result.get(instance),
+      if bodies.has(instance) { given_for(catalog, instance) } else { none },
+    )
+  }
+
+  var given = Map<Type, Tree>()
+  for instance, _ in bodies {
+    invariant every other: Type {
+      is_done = bodies.has(other) and not _rest.has(other)
+      identical(given.get(other), if is_done { given_for(catalog, other) } else { none })
+    }
+
+    if catalog.declarations[instance.head()].example is some(example) { given[instance] = example }
+  }
+
+  given
+}
+
+fn check_each_fits(shapes: Map<Type, Shape>, given: Map<Type, Tree>) fails Refusal {
+  wrong = given.keys().filter(instance => not fits(shapes, given[instance], instance))
+  if wrong.map(instance => "{instance}").min() is some(place) {
+    fail Refusal { place, reason: :invalid_example }
+  }
+}
+
+// What an output shows of each declaration's example, which has to be the same for every instance.
 // An output leaves out nothing but write-only fields. So if two instances' outputs differ, one of
 // them shows a member that's a secret in the other.
-fn outputs_of(shapes: Map<Type, Shape>, wholes: Map<Type, Tree>) -> Map<Text, Tree> fails Refusal {
+fn outputs_without_leaks(shapes: Map<Type, Shape>, wholes: Map<Type, Tree>) -> Map<Text, Tree>
+    fails Refusal {
   claim succeeds or fails Refusal { reason: :leaking_example, .. }
   claim if succeeds {
     every instance, _ in wholes { has_safe_output(shapes, result, instance) }
