@@ -85,11 +85,11 @@ Patches have two more limits:
 
 ## Examples
 `.with_example(value)` gives a declaration one example, as a `json.Tree`, and replaces any that it
-had. Write it once, as a whole value, the way your service stores it:
+had. Write it once, as a stored value, the way your service keeps it:
 - A record has each of its fields, read-only and write-only ones too, and no other member. Only an
   optional field may be left out, so a defaulted one has to be given.
 - A variant has its tag member, and that case's fields likewise.
-- Whatever it holds is a whole value too. The rest is judged as in a default.
+- Whatever it holds is a stored value too. The rest is judged as in a default.
 
 Each of the type's definitions gains `"examples"`, a list that holds the example with its members
 sorted. Fields and roots that refer to the type gain nothing. A definition's example leaves out the
@@ -144,7 +144,7 @@ never renames one.
 - a generic type that would expand forever, such as a `Nest<T>` that holds a `Nest<list<T>>`
 - a default that a caller couldn't send for its field
 - a default that never ends, such as `{}` for a `Node`'s `next` that's a `Node`
-- an example that isn't a whole value of its type, if there's none of the mistakes above
+- an example that isn't a stored value of its type, if there's none of the mistakes above
 - a generic's example that would show a write-only field in an output, if there's no other mistake
 
 To fill in a default, a client gives each defaulted field that it leaves out, at any depth, that

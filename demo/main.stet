@@ -6,7 +6,7 @@ import schemadoc {
   record, variant, write_only,
 }
 
-// A whole value, of which each view shows its own fields.
+// A stored value, of which each view shows its own fields.
 const example_customer = `
   {
     "id": 7, "email": "ann@example.com", "password": "made-up", "plan": "plus", "address": null,

@@ -40,8 +40,9 @@ pub fn Declaration.described(take self, description: Str) -> Declaration {
   Declaration { ..self, description }
 }
 
-// Gives the type an example, in place of any that it had. It's a whole value, with the fields of
-// every view. Each definition shows it without those that its own view hides.
+// Gives the type an example, in place of any that it had. It's a value as the service stores
+// it, with the fields of every view. Each definition shows it without those that its own view
+// hides.
 pub fn Declaration.with_example(take self, take example: json.Tree) -> Declaration {
   Declaration { ..self, example }
 }

@@ -202,9 +202,9 @@ pub spec fn view_told_apart(key: TypeView, definition: Definition) -> View {
 
 // Whether the definition is a view of an instance of one of the catalog's declarations.
 pub spec fn comes_from(catalog: Catalog, key: TypeView, definition: Definition) -> Bool {
-  is_described(catalog, key, definition) and any whole: Body {
-    instances.is_as_declared(catalog, key.type, whole)
-      and views.is_view_of(definition.body, whole, key.view)
+  is_described(catalog, key, definition) and any instantiated: Body {
+    instances.is_as_declared(catalog, key.type, instantiated)
+      and views.is_view_of(definition.body, instantiated, key.view)
   }
 }
 

@@ -10,23 +10,24 @@ import ./splitting
 import ./types { Type }
 import ./views { View, is_hidden }
 
-// Whether the value is of this type, with the fields of every view, to any depth.
-pub spec fn is_whole(bodies: Map<Type, Body>, value: Tree, type: Type) -> Bool {
+// Whether the value is of this type as a service stores it, with the fields of every view, to any
+// depth. This specifies `shapes.fits`.
+pub spec fn is_stored(bodies: Map<Type, Body>, value: Tree, type: Type) -> Bool {
   match type {
     :boolean => value is :bool(_)
     :integer => value is :number(number) and is_in_digits(number.source)
     :number => value is :number(_)
     :text => value is :text(_)
     :anything => true
-    :list(inner) => value is :list(items) and every item in items { is_whole(bodies, item, inner) }
+    :list(inner) => value is :list(items) and every item in items { is_stored(bodies, item, inner) }
     :map(inner) => value is :object(members)
-      and every member in members.values { is_whole(bodies, member, inner) }
-    :nullable(inner) => value is :null or is_whole(bodies, value, inner)
+      and every member in members.values { is_stored(bodies, member, inner) }
+    :nullable(inner) => value is :null or is_stored(bodies, value, inner)
     :named(_, _) => bodies.get(type) is some(body) and match body {
-      :record(fields) => is_whole_object(bodies, value, fields, none)
+      :record(fields) => is_stored_object(bodies, value, fields, none)
       :variant(tag_field, cases) => any case in cases {
         has_text(value, tag_field, case.tag)
-          and is_whole_object(bodies, value, case.fields, some(tag_field))
+          and is_stored_object(bodies, value, case.fields, some(tag_field))
       }
       :enumeration(tags) => value is :text(tag) and tags.has(tag)
       :formatted_text(format) => value is :text(text) and is_in_format(text, format)
@@ -39,7 +40,7 @@ spec fn is_in_digits(number: Str) -> Bool {
   every at, byte in number.bytes { byte is '0'..='9' or (at == 0 and byte == '-') }
 }
 
-pub spec fn is_whole_object(
+pub spec fn is_stored_object(
   bodies: Map<Type, Body>,
   value: Tree,
   fields: [Field],
@@ -49,7 +50,7 @@ pub spec fn is_whole_object(
   fields.all(field => field.presence is :optional or value.member_named(field.name) is not none)
     and every at, name in members.names {
       tag_field == name or any field in fields {
-        field.name == name and is_whole(bodies, members.values[at], field.type)
+        field.name == name and is_stored(bodies, members.values[at], field.type)
       }
     }
 }

@@ -1,18 +1,18 @@
-// Checks that each example is a whole value of its type, and works out what each view shows of it.
-// A whole value has write-only fields, which an output's definition mustn't publish.
+// Checks that each example is a stored value of its type, and works out what each view shows of it.
+// A stored value has write-only fields, which an output's definition mustn't publish.
 
 import json { Tree }
 import ./catalog { Catalog }
 import ./declarations { Body }
-import ./example_terms { has_hidden_field, is_whole, keeps_secrets }
+import ./example_terms { has_hidden_field, is_stored, keeps_secrets }
 import ./refusals { Refusal }
 import ./shapes { Members, Shape, fits, indexes, shapes_of }
 import ./types { Type }
 import ./views { View }
 
-// Each of `wholes` fits its instance, and has its members sorted. `outputs` goes by the name of the
+// Each of `stored` fits its instance, and has its members sorted. `outputs` goes by the name of the
 // declaration, so all of a generic's instances show the same members.
-pub type Examples { shapes: Map<Type, Shape>, wholes: Map<Type, Tree>, outputs: Map<Text, Tree> }
+pub type Examples { shapes: Map<Type, Shape>, stored: Map<Type, Tree>, outputs: Map<Text, Tree> }
 
 // This goes by instances, since an example may suit Page<text> and not Page<integer>.
 pub fn Examples.new(catalog: Catalog, bodies: Map<Type, Body>) -> Examples fails Refusal {
@@ -20,12 +20,12 @@ pub fn Examples.new(catalog: Catalog, bodies: Map<Type, Body>) -> Examples fails
   claim (succeeds or fails Refusal { reason: :leaking_example, .. }) == all_fit(catalog, bodies)
   claim if succeeds { result.are_of(catalog, bodies) }
 
-  var wholes = given_examples(catalog, bodies)
-  shapes = if wholes.is_empty() { Map<Type, Shape>() } else { shapes_of(bodies, :whole) }
-  check_each_fits(shapes, wholes)
-  for _, edit whole in wholes { whole.sort() }
-  outputs = outputs_without_leaks(shapes, wholes)
-  Examples { shapes, wholes, outputs }
+  var stored = given_examples(catalog, bodies)
+  shapes = if stored.is_empty() { Map<Type, Shape>() } else { shapes_of(bodies, :stored) }
+  check_each_fits(shapes, stored)
+  for _, edit example in stored { example.sort() }
+  outputs = outputs_without_leaks(shapes, stored)
+  Examples { shapes, stored, outputs }
 }
 
 // The example of each instance whose declaration has one.
@@ -60,21 +60,21 @@ fn check_each_fits(shapes: Map<Type, Shape>, given: Map<Type, Tree>) fails Refus
 // What an output shows of each declaration's example, which has to be the same for every instance.
 // An output leaves out nothing but write-only fields. So if two instances' outputs differ, one of
 // them shows a member that's a secret in the other.
-fn outputs_without_leaks(shapes: Map<Type, Shape>, wholes: Map<Type, Tree>) -> Map<Text, Tree>
+fn outputs_without_leaks(shapes: Map<Type, Shape>, stored: Map<Type, Tree>) -> Map<Text, Tree>
     fails Refusal {
   claim succeeds or fails Refusal { reason: :leaking_example, .. }
   claim if succeeds {
-    every instance, _ in wholes { has_safe_output(shapes, result, instance) }
+    every instance, _ in stored { has_safe_output(shapes, result, instance) }
   }
 
   var outputs = Map<Text, Tree>(), leaking = List<Text>()
-  for instance, whole in wholes {
-    invariant every done, _ in wholes {
+  for instance, example in stored {
+    invariant every done, _ in stored {
       _rest.has(done) or not leaking.is_empty() or has_safe_output(shapes, outputs, done)
     }
 
     name = instance.head()
-    output = shown(shapes, whole, instance, :output)
+    output = shown(shapes, example, instance, :output)
     match outputs.get(name) {
       none => outputs[name] = output
       some(earlier) => if output != earlier { leaking.push(name) }
@@ -87,7 +87,7 @@ fn outputs_without_leaks(shapes: Map<Type, Shape>, wholes: Map<Type, Tree>) -> M
 
 // The instance's example, if it has one, without the fields that the view hides at any depth.
 pub fn Examples.in_view(self, instance: Type, view: View) -> Tree? {
-  claim (result is not none) == @wholes.has(instance)
+  claim (result is not none) == @stored.has(instance)
   claim every catalog: Catalog {
     every bodies: Map<Type, Body> {
       if @are_of(catalog, bodies) and bodies.has(instance) and result is some(example) {
@@ -97,8 +97,8 @@ pub fn Examples.in_view(self, instance: Type, view: View) -> Tree? {
     }
   }
 
-  whole = try @wholes.get(instance)
-  if view == :output { @outputs[instance.head()] } else { shown(@shapes, whole, instance, view) }
+  stored = try @stored.get(instance)
+  if view == :output { @outputs[instance.head()] } else { shown(@shapes, stored, instance, view) }
 }
 
 // allow(may-not-terminate): each step goes into the value, or takes a `nullable` off the type.
@@ -179,19 +179,19 @@ spec fn has_safe_fields(
   }
 }
 
-// Whether the members that aren't fields are the whole value's, so that both name the same case.
-spec fn takes_tag_from(object: Tree, whole: Tree, declared: Members) -> Bool {
+// Whether the members that aren't fields are the stored value's, so that both name the same case.
+spec fn takes_tag_from(object: Tree, stored: Tree, declared: Members) -> Bool {
   every name: Text {
     declared.fields.has(name)
       or object.member_named(name) is none
-      or object.member_named(name) == whole.member_named(name)
+      or object.member_named(name) == stored.member_named(name)
   }
 }
 
 pub spec fn Examples.are_of(self, catalog: Catalog, bodies: Map<Type, Body>) -> Bool {
   indexes(@shapes, bodies) and every instance, _ in bodies {
-    @wholes.has(instance) == (given_for(catalog, instance) is not none)
-      and (not @wholes.has(instance) or has_safe_output(@shapes, @outputs, instance))
+    @stored.has(instance) == (given_for(catalog, instance) is not none)
+      and (not @stored.has(instance) or has_safe_output(@shapes, @outputs, instance))
   }
 }
 
@@ -201,6 +201,6 @@ spec fn given_for(catalog: Catalog, instance: Type) -> Tree? {
 
 spec fn all_fit(catalog: Catalog, bodies: Map<Type, Body>) -> Bool {
   every instance, _ in bodies {
-    if given_for(catalog, instance) is some(whole) { is_whole(bodies, whole, instance) }
+    if given_for(catalog, instance) is some(example) { is_stored(bodies, example, instance) }
   }
 }

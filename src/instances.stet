@@ -83,10 +83,10 @@ pub spec fn is_closed(bodies: Map<Type, Body>) -> Bool {
 pub spec fn is_as_declared(catalog: Catalog, instance: Type, body: Body) -> Bool {
   :named(name, arguments) = instance else return false
   declaration = catalog.declarations.get(name) else return false
-  is_filled_in(body, declaration.body, declaration.parameters, arguments)
+  is_instantiated_from(body, declaration.body, declaration.parameters, arguments)
 }
 
-pub spec fn is_filled_in(
+pub spec fn is_instantiated_from(
   body: Body,
   declared: Body,
   parameters: [Text],
@@ -95,11 +95,11 @@ pub spec fn is_filled_in(
   body.has_outline_of(declared)
     and body.field_lists().size == declared.field_lists().size
     and every at, fields in body.field_lists() {
-      are_filled_in(fields, declared.field_lists()[at], parameters, arguments)
+      are_instantiated_from(fields, declared.field_lists()[at], parameters, arguments)
     }
 }
 
-pub spec fn are_filled_in(
+pub spec fn are_instantiated_from(
   fields: [Field],
   declared: [Field],
   parameters: [Text],

@@ -65,7 +65,7 @@ spec fn Scope.shows_field(self, shown: Field, declared: Field) -> Bool {
   })
 }
 
-// Whether each example that the roots lead to is a whole value of its type, in each instance, and
+// Whether each example that the roots lead to is a stored value of its type, in each instance, and
 // each of the type's definitions has one, with no field that its view hides at any depth. An
 // output's also has no field that another instance of its generic marks write-only.
 pub spec fn examples_are_sound(
@@ -107,7 +107,7 @@ spec fn are_bodies_for(
 spec fn is_body_of(body: Body, instance: Type, given: Declaration) -> Bool {
   instance is :named(name, arguments) and name == given.name and any sorted: Body {
     ordering.is_same_body(given.body, sorted)
-      and instances.is_filled_in(body, sorted, given.parameters, arguments)
+      and instances.is_instantiated_from(body, sorted, given.parameters, arguments)
   }
 }
 
@@ -115,7 +115,7 @@ spec fn examples_fit(bodies: Map<Type, Body>, declared: [Declaration]) -> Bool {
   every instance, _ in bodies {
     every given in declared {
       if given.name == instance.head() and given.example is some(example) {
-        example_terms.is_whole(bodies, example, instance)
+        example_terms.is_stored(bodies, example, instance)
       }
     }
   }

@@ -2,7 +2,7 @@
 
 import json { Tree }
 import ./declarations { Body, Field, Presence }
-import ./example_terms { is_whole, is_whole_object }
+import ./example_terms { is_stored, is_stored_object }
 import ./formats { has_format }
 import ./types { Type }
 import ./views
@@ -17,12 +17,12 @@ pub type Shape =
 
 pub data Members { fields: Map<Text, Field>, required: List<Text> }
 
-// A value as a caller sends it, or as the service stores it. A whole one has the fields of every
+// A value as a caller sends it, or as the service stores it. A stored one has the fields of every
 // view, and its defaults are filled in.
-pub type Form = sent | whole
+pub type Form = sent | stored
 
 pub fn shapes_of(bodies: Map<Type, Body>, form: Form) -> Map<Type, Shape> {
-  claim if form == :whole and (every _, body in bodies { body.is_unambiguous() }) {
+  claim if form == :stored and (every _, body in bodies { body.is_unambiguous() }) {
     indexes(result, bodies)
   }
 
@@ -32,7 +32,7 @@ pub fn shapes_of(bodies: Map<Type, Body>, form: Form) -> Map<Type, Shape> {
 }
 
 fn shape_of(body: Body, form: Form) -> Shape {
-  claim if form == :whole and body.is_unambiguous() { result.indexes(body) }
+  claim if form == :stored and body.is_unambiguous() { result.indexes(body) }
 
   match body {
     :record(fields) => :object(members_of(fields, form))
@@ -44,7 +44,7 @@ fn shape_of(body: Body, form: Form) -> Shape {
 }
 
 fn members_of(fields: [Field], form: Form) -> Members {
-  claim if form == :whole and fields.all_distinct(field => field.name) { result.indexes(fields) }
+  claim if form == :stored and fields.all_distinct(field => field.name) { result.indexes(fields) }
 
   accepted = if form == :sent { views.fields_in_view(fields, :input) } else { copy fields }
   Members {
@@ -57,7 +57,7 @@ fn must_give(form: Form, presence: Presence) -> Bool {
   match presence {
     :required => true
     :optional => false
-    :defaulted(_) => form == :whole
+    :defaulted(_) => form == :stored
   }
 }
 
@@ -73,7 +73,7 @@ pub fn Shape.members_for(self, value: Tree) -> read Members? {
 // allow(may-not-terminate): each step goes into the value, or takes a `nullable` off the type.
 pub fn fits(shapes: Map<Type, Shape>, value: Tree, type: Type) -> Bool {
   claim every bodies: Map<Type, Body> {
-    if indexes(shapes, bodies) { result == is_whole(bodies, value, type) }
+    if indexes(shapes, bodies) { result == is_stored(bodies, value, type) }
   }
 
   match type {
@@ -99,7 +99,7 @@ fn is_written_as_integer(number: json.Number) -> Bool {
 fn fits_instance(shapes: Map<Type, Shape>, value: Tree, instance: Type) -> Bool {
   claim every bodies: Map<Type, Body> {
     if indexes(shapes, bodies) and instance is :named(_, _) {
-      result == is_whole(bodies, value, instance)
+      result == is_stored(bodies, value, instance)
     }
   }
 
@@ -117,7 +117,7 @@ fn fits_object(shapes: Map<Type, Shape>, value: Tree, accepted: Members, tag_fie
   claim every bodies: Map<Type, Body> {
     every fields: List<Field> {
       if indexes(shapes, bodies) and accepted.indexes(fields) {
-        result == is_whole_object(bodies, value, fields, tag_field)
+        result == is_stored_object(bodies, value, fields, tag_field)
       }
     }
   }
@@ -132,7 +132,7 @@ fn fits_object(shapes: Map<Type, Shape>, value: Tree, accepted: Members, tag_fie
   accepted.required.all(name => value.get(name) is not none)
 }
 
-// Whether these are the shapes of the bodies' whole values.
+// Whether these are the shapes of the bodies' stored values.
 pub spec fn indexes(shapes: Map<Type, Shape>, bodies: Map<Type, Body>) -> Bool {
   every instance, shape in shapes {
     bodies.get(instance) is some(body) and body.is_unambiguous() and shape.indexes(body)

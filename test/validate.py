@@ -71,7 +71,7 @@ class Shop(unittest.TestCase):
         for wrong in hidden + [{"password": None}, {"address": {"city": None}}]:
             self.assertFalse(accepts("Customer-Patch", wrong))
 
-    def test_a_patch_replaces_a_list_with_whole_inputs(self):
+    def test_a_patch_replaces_a_list_with_complete_inputs(self):
         def with_method(payment):
             return {"wallet": {"fallback": {"methods": [payment]}}}
 

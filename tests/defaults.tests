@@ -119,7 +119,7 @@ test "a default's members are sorted" {
 }
 
 test "a default is allowed exactly when the input schema of its type accepts it" {
-  drawn = List.filled_by(300, seed => candidate(seed, is_whole: false, is_altered: seed % 4 > 0))
+  drawn = List.filled_by(300, seed => candidate(seed, is_stored: false, is_altered: seed % 4 > 0))
   expect_agreement_with_validator(
     drawn.filter_map(each => each),
     judged_by: declared => copy declared,

@@ -240,16 +240,16 @@ fn check_examples(seed: u32) -> Int {
   tree = document(world.declared, world.roots).tree()
   for root, reference in read_back(world, plain) {
     definition = reader.follow(tree, reference)
-    whole = lookup.declaration_of(world.declared, root.type.head()).example else {
+    stored = lookup.declaration_of(world.declared, root.type.head()).example else {
       expect definition.get("examples") is none
       continue
     }
 
-    var expected = trimmer.seen(world.declared, whole, root.type, root.view)
+    var expected = trimmer.seen(world.declared, stored, root.type, root.view)
     expected.sort()
     expect definition.at("examples").json() == "[{expected.json()}]"
     expect accepts(tree, definition, expected)
-    if not json.equals(expected.json(), whole.json()) { trimmed += 1 }
+    if not json.equals(expected.json(), stored.json()) { trimmed += 1 }
   }
 
   trimmed
@@ -285,7 +285,7 @@ test "declaration order doesn't change a document with examples" (seed: u32, ord
   expect cross_checked(worlds.shuffled(world, order))?.json() == cross_checked(world)?.json()
 }
 
-// Declarations whose inputs are the whole values of these.
+// Declarations whose inputs are the stored values of these.
 fn as_stored(declared: [Declaration]) -> List<Declaration> {
   declared.map(each => Declaration {
     ..each,
@@ -299,7 +299,7 @@ fn as_stored(declared: [Declaration]) -> List<Declaration> {
 test "an example is allowed exactly when the schema of a stored value accepts it" {
   // Some values are as a caller would send them, so they may lack a field.
   drawn =
-    List.filled_by(400, seed => candidate(seed, is_whole: seed % 3 > 0, is_altered: seed % 2 > 0))
+    List.filled_by(400, seed => candidate(seed, is_stored: seed % 3 > 0, is_altered: seed % 2 > 0))
   expect_agreement_with_validator(
     drawn.filter_map(each => each),
     judged_by: as_stored,

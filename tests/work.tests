@@ -64,7 +64,7 @@ fn is_published(bulk: Bulk, spread: Spread, size: Size) -> Bool {
   (one, all) = (field("one", named("Large")), field("all", :list(named("Large"))))
 
   // An example has to give the defaulted fields.
-  wholes = match bulk {
+  stored = match bulk {
     :inner_default => values.map(_ => json.from_members([("names", :list([]))]))
     :defaulted_fields => large(:required_fields, size).1
     else => values
@@ -77,8 +77,8 @@ fn is_published(bulk: Bulk, spread: Spread, size: Size) -> Bool {
         field("field{at}", named("Large")).defaulted(values[at])
       })),
     ]
-    :one_example => [holder("Holder", all, :list(wholes))]
-    :many_examples => List.filled_by(wholes.size, at => holder("{at}Holder", one, wholes[at]))
+    :one_example => [holder("Holder", all, :list(stored))]
+    :many_examples => List.filled_by(stored.size, at => holder("{at}Holder", one, stored[at]))
   }
 
   declared = holders + [declaration]

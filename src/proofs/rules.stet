@@ -1,5 +1,5 @@
-// Joins the claims of the steps. A declaration is `given`, then `sorted`, then instantiated to make
-// it `whole`, and then `shown` in a view.
+// Joins the claims of the steps. A declaration is `given`, then `sorted`, then `instantiated`,
+// and then `shown` in a view.
 
 part of rules
 
@@ -34,24 +34,24 @@ proof fn definition_is_as_declared(
   if key.type is :named(_, arguments) {
     scope = Scope { parameters: given.parameters, arguments, view: key.view }
     sorted = catalog.declarations[given.name].body
-    prove every whole: Body {
-      if instances.is_as_declared(catalog, key.type, whole)
-          and views.is_view_of(definition.body, whole, key.view) {
+    prove every instantiated: Body {
+      if instances.is_as_declared(catalog, key.type, instantiated)
+          and views.is_view_of(definition.body, instantiated, key.view) {
         scope.shows_body(definition.body, given.body)
       }
     } by {
-      body_is_shown(scope, given.body, sorted, whole, definition.body)
+      body_is_shown(scope, given.body, sorted, instantiated, definition.body)
     }
   }
 }
 
-proof fn body_is_shown(scope: Scope, given: Body, sorted: Body, whole: Body, shown: Body) {
+proof fn body_is_shown(scope: Scope, given: Body, sorted: Body, instantiated: Body, shown: Body) {
   require ordering.is_same_body(given, sorted)
-  require instances.is_filled_in(whole, sorted, scope.parameters, scope.arguments)
-  require views.is_view_of(shown, whole, scope.view)
+  require instances.is_instantiated_from(instantiated, sorted, scope.parameters, scope.arguments)
+  require views.is_view_of(shown, instantiated, scope.view)
   claim scope.shows_body(shown, given)
 
-  match (given, sorted, whole, shown) {
+  match (given, sorted, instantiated, shown) {
     (:record(a), :record(b), :record(c), :record(d)) => fields_are_shown(scope, a, b, c, d)
     (:variant(_, a), :variant(_, b), :variant(_, c), :variant(_, d)) => {
       prove every case in a {
@@ -68,12 +68,12 @@ proof fn fields_are_shown(
   scope: Scope,
   given: [Field],
   sorted: [Field],
-  whole: [Field],
+  instantiated: [Field],
   shown: [Field],
 ) {
   require is_permutation(given, sorted)
-  require instances.are_filled_in(whole, sorted, scope.parameters, scope.arguments)
-  require views.are_view_of(shown, whole, scope.view)
+  require instances.are_instantiated_from(instantiated, sorted, scope.parameters, scope.arguments)
+  require views.are_view_of(shown, instantiated, scope.view)
   claim scope.shows_fields(shown, given)
 }
 
@@ -122,7 +122,7 @@ proof fn differences_are_declared(
 proof fn link_is_declared(
   given: Declaration,
   sorted: Body,
-  whole: Body,
+  instantiated: Body,
   link: Type,
   earlier: [Type],
   view: View,
@@ -130,9 +130,9 @@ proof fn link_is_declared(
   require ordering.is_same_body(given.body, sorted)
   require link is :named(name, arguments)
     and name == given.name
-    and instances.is_filled_in(whole, sorted, given.parameters, arguments)
-  require not views.is_like_input(whole, view)
-    or earlier.any(other => views.inherits(whole, view, other))
+    and instances.is_instantiated_from(instantiated, sorted, given.parameters, arguments)
+  require not views.is_like_input(instantiated, view)
+    or earlier.any(other => views.inherits(instantiated, view, other))
   claim is_link(given, link, earlier, view)
 
   // The field that differs is in the sorted body, so it's among those that the author gave.

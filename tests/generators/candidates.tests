@@ -11,9 +11,9 @@ import ./worlds { World }
 pub data Candidate { declared: List<Declaration>, type: Type, value: Tree }
 
 // Returns none if this seed's world is refused, or no value of its type is found.
-pub fn candidate(seed: Int, is_whole: Bool, is_altered: Bool) -> Candidate? {
+pub fn candidate(seed: Int, is_stored: Bool, is_altered: Bool) -> Candidate? {
   World { declared, roots } = worlds.world(u32(seed))
-  var sampler = Sampler { rng: random.new(seed), declared, is_whole }
+  var sampler = Sampler { rng: random.new(seed), declared, is_stored }
   type = one_of(edit sampler.rng, roots).type
   if cross_checked(World { declared, roots: [input(type)] }) is none { return none }
 

@@ -1,4 +1,4 @@
-// Makes up values that a caller could send, for use as defaults, or whole ones for examples.
+// Makes up values that a caller could send, for use as defaults, or stored ones for examples.
 
 import json { Tree }
 import random
@@ -6,7 +6,7 @@ import schemadoc { Declaration, Field, Type }
 import ../helpers/lookup
 import ./choices { one_of }
 
-pub data Sampler { rng: random.Rng, declared: List<Declaration>, is_whole: Bool = false }
+pub data Sampler { rng: random.Rng, declared: List<Declaration>, is_stored: Bool = false }
 
 // Returns none if it finds no value within this depth. A parameter has none, since a default has to
 // suit every argument.
@@ -61,8 +61,13 @@ fn Sampler.instance(edit self, name: Str, arguments: [Type], depth: Int) -> Tree
 fn Sampler.object(edit self, fields: [Field], bindings: Map<Text, Type>, depth: Int) -> Tree? {
   var object = json.from_members([])
   for field in fields {
-    if field.access == :read_only and not @is_whole { continue }
-    may_skip = if @is_whole { field.presence is :optional } else { field.presence is not :required }
+    if field.access == :read_only and not @is_stored { continue }
+    may_skip = if @is_stored {
+      field.presence is :optional
+    } else {
+      field.presence is not :required
+    }
+
     if may_skip and @rng.below(2) == 0 { continue }
     _ = object.put(field.name, try @value(lookup.bound(field.type, bindings), depth))
   }

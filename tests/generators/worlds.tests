@@ -46,9 +46,10 @@ pub fn world(seed: u32) -> World {
     view: if at < 2 { :input } else { :output },
   })
 
-  wholes = roots + schemadoc.all_roots(declared)
-  patches = wholes.filter(root => root.view == :input).map(root => schemadoc.patch(root.type))
-  World { declared, roots: wholes + patches }
+  inputs_and_outputs = roots + schemadoc.all_roots(declared)
+  patches =
+    inputs_and_outputs.filter(root => root.view == :input).map(root => schemadoc.patch(root.type))
+  World { declared, roots: inputs_and_outputs + patches }
 }
 
 // The same world, with its declarations, cases, tags, fields and roots in another order.
@@ -86,7 +87,7 @@ pub fn unmarked(take original: World) -> World {
 
 // The same world, with an example for most declarations. A generic one's suits every instance.
 pub fn with_examples(take original: World, seed: u32) -> World {
-  var sampler = Sampler { rng: random.new(seed), declared: original.declared, is_whole: true }
+  var sampler = Sampler { rng: random.new(seed), declared: original.declared, is_stored: true }
   var illustrated = original
   for edit each in illustrated.declared {
     if sampler.rng.below(5) == 0 { continue }

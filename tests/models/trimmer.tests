@@ -1,4 +1,4 @@
-// A slow model of what a view shows of a whole value. It goes by the declarations.
+// A slow model of what a view shows of a stored value. It goes by the declarations.
 
 import json { Tree }
 import schemadoc { Declaration, Field, Type, View }
