@@ -187,7 +187,7 @@ pub fn variant(name: Str, tag_field: Str, take cases: List<Case>) -> Declaration
   Declaration { name, body: :variant(tag_field, cases) }
 }
 
-// A variant whose cases hold nothing, and are written as bare strings.
+// One of these tags, written as a bare string.
 pub fn enumeration(name: Str, take tags: List<Text>) -> Declaration {
   Declaration { name, body: :enumeration(tags) }
 }
@@ -199,7 +199,8 @@ pub fn formatted_text(name: Str, format: Str) -> Declaration {
 
 pub fn case(tag: Str, take fields: List<Field> = []) -> Case { Case { tag, fields } }
 
-// A field of every view. Any field is required until you call its `optional` or `defaulted`.
+// A field that the service both accepts and sends back. Any field is required until you call its
+// `optional` or `defaulted`.
 pub fn field(name: Str, take type: Type) -> Field { Field { name, type } }
 
 // A field that the service sends back and never accepts, such as an id.

@@ -51,7 +51,7 @@ fn Catalog.of_sorted(in_order: [Declaration]) -> Catalog fails Refusal {
     every name, _ in result.declarations { in_order.any(each => each.name == name) }
   }
 
-  if least_repeated(in_order.map(each => each.name)) is some(name) {
+  if first_duplicate(in_order.map(each => each.name)) is some(name) {
     fail Refusal { place: name, reason: :duplicate_declaration }
   }
 
@@ -118,7 +118,7 @@ fn check_declaration(declared: Map<Text, Declaration>, declaration: Declaration)
 
   Declaration { name, body, parameters, .. } = declaration
   if not types.is_valid_name(name) { fail Refusal { place: name, reason: :invalid_name } }
-  if least_repeated(parameters) is some(parameter) {
+  if first_duplicate(parameters) is some(parameter) {
     fail Refusal { place: name, reason: :duplicate_parameter(parameter) }
   }
 
@@ -135,7 +135,7 @@ fn check_declaration(declared: Map<Text, Declaration>, declaration: Declaration)
 fn check_tags(place: Str, body: Body) fails Refusal {
   claim fails == tags_collide(body)
 
-  if least_repeated(body.tags()) is some(tag) {
+  if first_duplicate(body.tags()) is some(tag) {
     fail Refusal { place, reason: :duplicate_tag(tag) }
   }
 
@@ -152,7 +152,7 @@ fn check_fields(declared: Map<Text, Declaration>, place: Str, fields: [Field], p
     every field in fields { is_well_formed(field.type, declared, parameters) }
   }
 
-  if least_repeated(fields.map(field => field.name)) is some(name) {
+  if first_duplicate(fields.map(field => field.name)) is some(name) {
     fail Refusal { place, reason: :duplicate_field(name) }
   }
 
@@ -180,7 +180,8 @@ fn check_type(declared: Map<Text, Declaration>, place: Str, type: Type, paramete
   for argument in type.arguments() { check_type(declared, place, argument, parameters) }
 }
 
-fn least_repeated(names: [Text]) -> Text? {
+// Of the names that appear more than once, the one that sorts first.
+fn first_duplicate(names: [Text]) -> Text? {
   claim (result is none) == are_distinct(names)
 
   var seen = Set<Text>(), repeated = List<Text>()

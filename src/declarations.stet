@@ -40,9 +40,8 @@ pub fn Declaration.described(take self, description: Str) -> Declaration {
   Declaration { ..self, description }
 }
 
-// Gives the type an example, in place of any that it had. It's a value as the service stores
-// it, with the fields of every view. Each definition shows it without those that its own view
-// hides.
+// Gives the type an example, in place of any that it had. It's a value as the service stores it,
+// with the fields of every view. Each definition shows it without those that its own view hides.
 pub fn Declaration.with_example(take self, take example: json.Tree) -> Declaration {
   Declaration { ..self, example }
 }
@@ -92,11 +91,18 @@ pub fn Body.fields(self) -> List<Field> {
   }
 }
 
-// The declared types that the fields hold. A definition has a reference for each.
+// The declared types that the fields hold, including the fields that a view would hide.
 pub fn Body.targets(self) -> List<Type> {
   claim every target: Type { result.has(target) == @holds(target) }
 
   @fields().filter_map(field => field.type.target())
+}
+
+// Specifies `targets`.
+pub spec fn Body.holds(self, target: Type) -> Bool {
+  any fields in @field_lists() {
+    any field in fields { field.type.holds(target) }
+  }
 }
 
 // Applies `change` to a record's fields, or to those of each of a variant's cases.
@@ -137,12 +143,6 @@ pub spec fn Body.has_outline_of(self, other: Body) -> Bool {
         case.tag == others[at].tag and case.description == others[at].description
       }
     :enumeration(_) | :formatted_text(_) => identical(self, other)
-  }
-}
-
-pub spec fn Body.holds(self, target: Type) -> Bool {
-  any fields in @field_lists() {
-    any field in fields { field.type.holds(target) }
   }
 }
 

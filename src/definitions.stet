@@ -170,7 +170,8 @@ fn Definer.define(self, key: TypeView) -> Definition {
   }
 }
 
-// Whether a type, in this view, is written with a reference to this entry.
+// Whether a type, in this view, is written with a reference to this entry. This specifies
+// `reference_in`.
 pub spec fn refers(type: Type, view: View, next: TypeView) -> Bool {
   type.holds(next.type) and next.view == view_inside(type, view)
 }

@@ -1,8 +1,10 @@
 // Why a set of declarations can't be published.
 
 pub data Refusal {
-  // A declaration, and the case and field in it if there are any, as in "Payment.card.number". For
-  // a root, it's the root's type.
+  // A declaration, and the case and field in it if there are any, as in "Payment.card.number".
+  // Defaults and examples are checked in each instance, so their places begin with one, as in
+  // "Box<text>.item". An example that leaks spans instances, so its place is the generic's name.
+  // For a root, it's the root's type.
   place: Text,
   reason: Reason,
 }

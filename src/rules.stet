@@ -1,5 +1,5 @@
 // The terms in which `document` claims that its definitions follow from the declarations. They
-// speak of the list that the author gave, and not of anything that the package worked out from it.
+// tie each one to the list that the author gave, and not to the package's sorted catalog.
 
 part proofs/rules
 
@@ -76,6 +76,7 @@ pub spec fn examples_are_sound(
   any bodies: Map<Type, Body> { examples_are_sound_in(bodies, entries, declared, roots) }
 }
 
+// The same, given the bodies of the instances.
 pub spec fn examples_are_sound_in(
   bodies: Map<Type, Body>,
   entries: Map<TypeView, Definition>,

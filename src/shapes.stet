@@ -1,4 +1,4 @@
-// Judges whether a JSON value is of a type.
+// Judges whether a JSON value is of a type, for both defaults and examples.
 
 import json { Tree }
 import ./declarations { Body, Field, Presence }

@@ -1,4 +1,7 @@
 // Type expressions, which say what a field holds.
+//
+// Several functions are followed by the spec function that they're proved against. The two are kept
+// apart even where they read alike, so that one slip can't change both.
 
 pub type Type =
   | boolean
@@ -36,6 +39,7 @@ pub fn Type.head(self) -> Str {
   }
 }
 
+// The types that are written inside this one. A list, a map and a nullable have one each.
 pub fn Type.arguments(self) -> List<Type> {
   match self {
     :boolean | :integer | :number | :text | :anything | :parameter(_) => []
@@ -56,6 +60,15 @@ pub fn Type.target(self) -> Type? {
   }
 }
 
+// Specifies `target`.
+pub spec fn Type.holds(self, target: Type) -> Bool {
+  match self {
+    :boolean | :integer | :number | :text | :anything | :parameter(_) => false
+    :list(inner) | :map(inner) | :nullable(inner) => inner.holds(target)
+    :named(_, _) => identical(self, target)
+  }
+}
+
 // Whether what the type holds is inside a list. As in `target`, arguments don't count.
 pub fn Type.has_list(self) -> Bool {
   claim result == @passes_through_list()
@@ -65,6 +78,11 @@ pub fn Type.has_list(self) -> Bool {
     :map(inner) | :nullable(inner) => inner.has_list()
     :boolean | :integer | :number | :text | :anything | :named(_, _) | :parameter(_) => false
   }
+}
+
+// Specifies `has_list`.
+pub spec fn Type.passes_through_list(self) -> Bool {
+  self is :list(_) or (self is :map(inner) | :nullable(inner) and inner.passes_through_list())
 }
 
 // What a patch of this type holds. A map's values may be null, which removes their keys. A list is
@@ -80,9 +98,29 @@ pub fn Type.patch(self) -> Type {
   }
 }
 
+// Specifies `patch`.
+pub spec fn Type.as_patch(self) -> Type {
+  match self {
+    :map(value) => :map(value.as_patch().or_null())
+    :nullable(inner) => :nullable(inner.as_patch())
+    :boolean | :integer | :number | :text | :anything | :list(_) => self
+    :named(_, _) | :parameter(_) => self
+  }
+}
+
+// The type made nullable, unless it takes null already.
 pub fn Type.with_null(take self) -> Type {
+  claim identical(result, (old self).or_null())
+
   if self is :nullable(_) | :anything { self } else { :nullable(self) }
 }
+
+// Specifies `with_null`.
+pub spec fn Type.or_null(self) -> Type {
+  if @takes_null() { self } else { :nullable(self) }
+}
+
+pub spec fn Type.takes_null(self) -> Bool { self is :nullable(_) | :anything }
 
 // Whether a declaration may have this name. A definition's name is the heads of its type, joined by
 // hyphens, so a name that had one or was a built-in type's could make two types read alike.
@@ -93,34 +131,8 @@ pub fn is_valid_name(name: Str) -> Bool {
     and name is not "list" | "map" | "nullable"
 }
 
-pub spec fn Type.holds(self, target: Type) -> Bool {
-  match self {
-    :boolean | :integer | :number | :text | :anything | :parameter(_) => false
-    :list(inner) | :map(inner) | :nullable(inner) => inner.holds(target)
-    :named(_, _) => identical(self, target)
-  }
-}
-
-pub spec fn Type.passes_through_list(self) -> Bool {
-  self is :list(_) or (self is :map(inner) | :nullable(inner) and inner.passes_through_list())
-}
-
-pub spec fn Type.as_patch(self) -> Type {
-  match self {
-    :map(value) => :map(value.as_patch().or_null())
-    :nullable(inner) => :nullable(inner.as_patch())
-    :boolean | :integer | :number | :text | :anything | :list(_) => self
-    :named(_, _) | :parameter(_) => self
-  }
-}
-
-pub spec fn Type.or_null(self) -> Type {
-  if @takes_null() { self } else { :nullable(self) }
-}
-
-pub spec fn Type.takes_null(self) -> Bool { self is :nullable(_) | :anything }
-
-// What a type that's written in a generic declaration means in one of its instances.
+// What a type that's written in a generic declaration means in one of its instances. This
+// specifies `substitute`, in instances.stet.
 pub spec fn Type.with_arguments(self, parameters: [Text], arguments: [Type]) -> Type {
   match self {
     :boolean | :integer | :number | :text | :anything => self

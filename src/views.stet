@@ -1,5 +1,7 @@
 // What a body looks like on its way into a service, on its way out, and in a patch that changes
 // part of it.
+//
+// As in types.stet, most functions are followed by the spec function that they're proved against.
 
 import ./declarations { Access, Body, Case, Field }
 import ./types { Type }
@@ -11,11 +13,21 @@ pub fn View.of_items(self) -> View {
   if self == :patch { :input } else { self }
 }
 
+// Whether the view has a field with these marks.
 pub table shows(view: View, access: Access, is_create_only: Bool) -> Bool {
   :input or :patch | :read_only  | _    => false
   :output          | :write_only | _    => false
   :patch           | _           | true => false
   _                | _           | _    => true
+}
+
+// Specifies `shows`, of which it's the opposite.
+pub spec fn is_hidden(field: Field, view: View) -> Bool {
+  match view {
+    :input => field.access == :read_only
+    :output => field.access == :write_only
+    :patch => field.access == :read_only or field.is_create_only
+  }
 }
 
 // Leaves out the fields that the view hides, and gives the others as it has them.
@@ -27,14 +39,37 @@ pub fn in_view(body: Body, view: View) -> Body {
   body.map_fields(fields => fields_in_view(fields, view))
 }
 
+// Specifies `in_view`. A record, or each case of a variant, has the fields that belong in the view
+// and no others. All the rest is unchanged, such as a variant's tags and its tag member.
+pub spec fn is_view_of(shown: Body, body: Body, view: View) -> Bool {
+  shown.has_outline_of(body)
+    and shown.field_lists().size == body.field_lists().size
+    and every at, fields in body.field_lists() {
+      are_view_of(shown.field_lists()[at], fields, view)
+    }
+}
+
 pub fn fields_in_view(fields: [Field], view: View) -> List<Field> {
   claim are_view_of(result, fields, view)
-  claim if fields.all(field => is_as_in_input(field, view)) { identical(result, accepted(fields)) }
+  claim if fields.all(field => is_as_in_input(field, view)) {
+    identical(result, input_fields(fields))
+  }
+
   claim if fields.all_distinct(field => field.name) { result.all_distinct(field => field.name) }
 
   fields
     .filter(field => shows(view, field.access, field.is_create_only))
     .map(field => field_in_view(field, view))
+}
+
+// Specifies `fields_in_view`.
+pub spec fn are_view_of(shown: [Field], fields: [Field], view: View) -> Bool {
+  (every kept in shown {
+    not is_hidden(kept, view) and any field in fields { stands_for(kept, field, view) }
+  })
+    and every field in fields {
+      is_hidden(field, view) or any kept in shown { stands_for(kept, field, view) }
+    }
 }
 
 fn field_in_view(field: Field, view: View) -> Field {
@@ -54,99 +89,7 @@ fn field_in_view(field: Field, view: View) -> Field {
   }
 }
 
-// Whether the body's own fields differ between this view and the input, whatever the types that
-// they hold do.
-pub fn differs_itself(body: Body, view: View) -> Bool {
-  claim result == not is_like_input(body, view)
-
-  body.any_field(field => match view {
-    :input => false
-    :output => field.access != :read_write or field.presence is :defaulted(_)
-    :patch => field.access != :read_only
-      and (field.is_create_only
-        or field.presence is not :optional
-        or field.type.patch().with_null() != field.type)
-  })
-}
-
-// The declared types that make this view of the body differ from its input, if their own do. A
-// patch has no read-only fields, and its lists hold inputs, so it never has the patches of those
-// types.
-pub fn sources_of_differences(body: Body, view: View) -> List<Type> {
-  claim every source: Type { result.has(source) == inherits(body, view, source) }
-
-  body.fields().filter_map(field => {
-    if view == :patch and (field.access == :read_only or field.type.has_list()) { return none }
-    field.type.target()
-  })
-}
-
-pub spec fn is_like_input(body: Body, view: View) -> Bool {
-  every fields in body.field_lists() {
-    every field in fields { is_as_in_input(field, view) }
-  }
-}
-
-spec fn is_as_in_input(field: Field, view: View) -> Bool {
-  match view {
-    :input => true
-    :output => field.access is :read_write and field.presence is :required | :optional
-    :patch => field.access is :read_only
-      or (not field.is_create_only
-        and field.presence is :optional
-        and identical(type_in_patch(field), field.type))
-  }
-}
-
-pub spec fn inherits(body: Body, view: View, source: Type) -> Bool {
-  any fields in body.field_lists() {
-    any field in fields {
-      field.type.holds(source)
-        and (view != :patch
-          or (field.access != :read_only and not field.type.passes_through_list()))
-    }
-  }
-}
-
-// The body without its read-only fields.
-pub spec fn input_of(body: Body) -> Body {
-  match body {
-    :record(fields) => :record(accepted(fields))
-    :variant(tag_field, cases) =>
-      :variant(tag_field, cases.map(case => Case { ..case, fields: accepted(case.fields) }))
-    :enumeration(_) | :formatted_text(_) => body
-  }
-}
-
-spec fn accepted(fields: [Field]) -> [Field] { fields.filter(field => field.access != :read_only) }
-
-// Whether a record, or each case of a variant, has the fields that belong in the view and no
-// others. All the rest is unchanged, such as a variant's tags and its tag member.
-pub spec fn is_view_of(shown: Body, body: Body, view: View) -> Bool {
-  shown.has_outline_of(body)
-    and shown.field_lists().size == body.field_lists().size
-    and every at, fields in body.field_lists() {
-      are_view_of(shown.field_lists()[at], fields, view)
-    }
-}
-
-pub spec fn are_view_of(shown: [Field], fields: [Field], view: View) -> Bool {
-  (every kept in shown {
-    not is_hidden(kept, view) and any field in fields { stands_for(kept, field, view) }
-  })
-    and every field in fields {
-      is_hidden(field, view) or any kept in shown { stands_for(kept, field, view) }
-    }
-}
-
-pub spec fn is_hidden(field: Field, view: View) -> Bool {
-  match view {
-    :input => field.access == :read_only
-    :output => field.access == :write_only
-    :patch => field.access == :read_only or field.is_create_only
-  }
-}
-
+// Specifies `field_in_view`.
 spec fn stands_for(kept: Field, field: Field, view: View) -> Bool {
   is_filled_in = view == :output and field.presence is :defaulted(_)
   kept.name == field.name
@@ -165,6 +108,77 @@ spec fn stands_for(kept: Field, field: Field, view: View) -> Bool {
 
 spec fn type_in_patch(field: Field) -> Type {
   if field.presence is :required { field.type.as_patch() } else { field.type.as_patch().or_null() }
+}
+
+// Whether the body's own fields differ between this view and the input, whatever the types that
+// they hold do.
+pub fn differs_itself(body: Body, view: View) -> Bool {
+  claim result == not is_like_input(body, view)
+
+  body.any_field(field => match view {
+    :input => false
+    :output => field.access != :read_write or field.presence is :defaulted(_)
+    :patch => field.access != :read_only
+      and (field.is_create_only
+        or field.presence is not :optional
+        or field.type.patch().with_null() != field.type)
+  })
+}
+
+// Specifies `differs_itself`, of which it's the opposite.
+pub spec fn is_like_input(body: Body, view: View) -> Bool {
+  every fields in body.field_lists() {
+    every field in fields { is_as_in_input(field, view) }
+  }
+}
+
+spec fn is_as_in_input(field: Field, view: View) -> Bool {
+  match view {
+    :input => true
+    :output => field.access is :read_write and field.presence is :required | :optional
+    :patch => field.access is :read_only
+      or (not field.is_create_only
+        and field.presence is :optional
+        and identical(type_in_patch(field), field.type))
+  }
+}
+
+// The declared types that make this view of the body differ from its input, if their own do. A
+// patch has no read-only fields, and its lists hold inputs, so it never has the patches of those
+// types.
+pub fn sources_of_differences(body: Body, view: View) -> List<Type> {
+  claim every source: Type { result.has(source) == inherits(body, view, source) }
+
+  body.fields().filter_map(field => {
+    if view == :patch and (field.access == :read_only or field.type.has_list()) { return none }
+    field.type.target()
+  })
+}
+
+// Specifies `sources_of_differences`.
+pub spec fn inherits(body: Body, view: View, source: Type) -> Bool {
+  any fields in body.field_lists() {
+    any field in fields {
+      field.type.holds(source)
+        and (view != :patch
+          or (field.access != :read_only and not field.type.passes_through_list()))
+    }
+  }
+}
+
+// The body without its read-only fields. It's what `in_view` gives for any view that's like the
+// input.
+pub spec fn input_of(body: Body) -> Body {
+  match body {
+    :record(fields) => :record(input_fields(fields))
+    :variant(tag_field, cases) =>
+      :variant(tag_field, cases.map(case => Case { ..case, fields: input_fields(case.fields) }))
+    :enumeration(_) | :formatted_text(_) => body
+  }
+}
+
+spec fn input_fields(fields: [Field]) -> [Field] {
+  fields.filter(field => field.access != :read_only)
 }
 
 // A body that isn't like its input really does have a different view.

@@ -1,4 +1,4 @@
-// Makes up small sets of declarations that refer to each other freely.
+// Makes up worlds, which are small sets of declarations that refer to each other freely, and roots.
 
 import random
 import schemadoc { Body, Case, Declaration, Field, Refusal, Root, Type, named }
